@@ -1,0 +1,51 @@
+// One run of the measuring car.
+import ./sheet { Problem, Sheet }
+import ./units { Cant, Distance, Feet, Gauge, Inches, feet_text }
+
+// A reading is none where its sensor gave no data.
+pub data Sample { distance: Distance, gauge: Gauge?, cant: Cant? }
+
+pub type Survey { pub readonly samples: List<Sample> }
+  claim @samples.size > 0
+  claim every i in 1..@samples.size { @samples[i - 1].distance < @samples[i].distance }
+
+pub fn Survey.start(self) -> Distance { @samples[0].distance }
+pub fn Survey.end(self) -> Distance { @samples[@samples.size - 1].distance }
+
+pub fn parse(text: Str) -> Survey {
+  var rows = sheet.open(text, ["distance_ft", "gauge_in", "cant_in"]), samples = List<Sample>()
+  while rows.next() {
+    sample = Sample { distance: distance_in(rows), gauge: gauge_in(rows), cant: cant_in(rows) }
+    if samples.last() is some(previous) and sample.distance <= previous.distance {
+      fail rows.bad_cell("distance_ft", "more than the {feet_text(previous.distance)} before it")
+    }
+
+    samples.push(sample)
+  }
+
+  if samples.is_empty() { fail Problem { message: "there are no samples" } }
+  Survey { samples }
+}
+
+fn distance_in(row: Sheet) -> Distance {
+  Distance.of(row.number<Feet>("distance_ft"))
+    else fail row.bad_cell("distance_ft", "within a billion feet of 0")
+}
+
+fn gauge_in(row: Sheet) -> Gauge? {
+  if means_no_data(row.cell("gauge_in")) { return none }
+  gauge = Gauge.of(row.number<Inches>("gauge_in"))
+    else fail row.bad_cell("gauge_in", "above 0 and at most 100, or empty for no data")
+  gauge
+}
+
+fn cant_in(row: Sheet) -> Cant? {
+  if means_no_data(row.cell("cant_in")) { return none }
+  cant = Cant.of(row.number<Inches>("cant_in"))
+    else fail row.bad_cell("cant_in", "from -100 to 100, or empty for no data")
+  cant
+}
+
+fn means_no_data(cell: Str) -> Bool {
+  cell.is_empty() or cell.equals_no_case_ascii("NA") or cell.equals_no_case_ascii("NaN")
+}

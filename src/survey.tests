@@ -1,0 +1,48 @@
+fn with_header(rows: Str) -> Survey { parse("distance_ft,gauge_in,cant_in\n{rows}") }
+
+// The line and message with which these rows are refused.
+fn refusal(rows: Str) -> Text {
+  _ = with_header(rows) catch e { return "{e.line else 0}: {e.message}" }
+  "accepted"
+}
+
+test "columns are found by name, however a spreadsheet saved them" {
+  survey = parse("\u{feff}Cant_in, time ,GAUGE_IN, distance_ft\r\n-1.0625,9:00, 56.5 ,10\r\n\r\n")
+  expect survey.samples == [Sample { distance: 10, gauge: 56.5, cant: -1.0625 }]
+}
+
+test "each sensor can be without data on its own" {
+  no_data = each("", " ", "NA", "nan", "NaN")
+  expect with_header("0,{no_data},0\n1,57,{no_data}").samples
+    == [Sample { distance: 0, gauge: none, cant: 0 }, Sample { distance: 1, gauge: 57, cant: none }]
+}
+
+test "distance has to increase" {
+  expect refusal("5,56,0\n5,56,0") == `3: distance_ft is "5", but must be more than the 5 before it`
+  expect refusal("5,56,0\n4,56,0") == `3: distance_ft is "4", but must be more than the 5 before it`
+}
+
+test "a damaged reading is refused, and not taken for missing data" {
+  expect refusal("0,5x,0")
+    == `2: gauge_in is "5x", but must be a number with at most 4 decimal places`
+  expect refusal("0,56,1.00001")
+    == `2: cant_in is "1.00001", but must be a number with at most 4 decimal places`
+  expect refusal(",56,0")
+    == `2: distance_ft is "", but must be a number with at most 3 decimal places`
+  expect refusal("0,56,0\n1,56").starts_with("3: ")
+}
+
+test "a number that no track could give is refused" {
+  expect refusal("0,1435,0")
+    == `2: gauge_in is "1435", but must be above 0 and at most 100, or empty for no data`
+  expect refusal("0,56,-9999")
+    == `2: cant_in is "-9999", but must be from -100 to 100, or empty for no data`
+  expect refusal("1e10,56,0") == `2: distance_ft is "1e10", but must be within a billion feet of 0`
+}
+
+expect refusal("") == "0: there are no samples"
+
+expect parse("distance_ft,gauge_in\n0,56") fails Problem {
+  message: "the header has no column named cant_in",
+  ..,
+}

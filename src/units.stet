@@ -1,0 +1,17 @@
+// Measurements are exact decimals, so a reading that equals a limit is never taken to be over it.
+
+pub type Feet = Decimal(3)
+pub type Inches = Decimal(4)
+
+// These ranges are far beyond any railroad's. They keep the arithmetic from overflowing, and catch
+// a file that is in millimeters, or that writes -9999 for "no data".
+pub type Distance = Feet where -1_000_000_000 <= it <= 1_000_000_000
+pub type Length = Feet where 0 < it <= 1_000_000_000, "must be above 0 and at most a billion feet"
+pub type Gauge = Inches where 0 < it <= 100, "must be above 0 and at most 100 inches"
+pub type Cant = Inches where -100 <= it <= 100
+
+pub fn feet_text(feet: Feet) -> Text { feet.text().without_trailing_zeros() }
+pub fn inches_text(inches: Inches) -> Text { inches.text().without_trailing_zeros() }
+
+expect feet_text(120) == "120" and feet_text(-0.25) == "-0.25"
+expect inches_text(0) == "0" and inches_text(1.0625) == "1.0625"
