@@ -5,13 +5,15 @@ import system
 import ./report
 import ./sheet
 import ./survey
+import ./units { Length }
 
 // Finds defects and speed limits in a measuring car's track geometry file.
 data Options {
   survey: cli.File,  // CSV of distance_ft, gauge_in, cant_in
+  spacing: Length,   // how far apart the car takes its samples
 }
 
-Options is cli.Cli { survey as "SURVEY" }
+Options is cli.Cli { survey as "SURVEY", spacing as "--spacing FEET" }
 
 // Why no report can be made, in words for the user.
 type Refusal { message: Text }
@@ -25,7 +27,7 @@ fn load<T: Owned>(file: cli.File, parse: fn(Str) -> T fails sheet.Problem) -> T 
 }
 
 fn make_report(options: Options) -> Text {
-  report.write(load(options.survey, text => survey.parse(text)))
+  report.write(load(options.survey, text => survey.parse(text, options.spacing)))
 }
 
 fn main() -> u8 {

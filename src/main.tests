@@ -16,9 +16,9 @@ fn refused(message: Str) -> CommandResult {
 
 test "a survey is read, or refused with its file and line" with scenarios {
   with_tool(() => {
-    expect run_command("run.csv") == CommandResult { stdout: "2 samples over 1 ft\n" }
-    expect run_command("x.csv") == refused("x.csv: no such file or folder")
-    expect run_command("bad.csv")
+    expect run_command("--spacing 1 run.csv") == CommandResult { stdout: "2 samples over 1 ft\n" }
+    expect run_command("--spacing 1 x.csv") == refused("x.csv: no such file or folder")
+    expect run_command("--spacing 1 bad.csv")
       == refused(`bad.csv:3: distance_ft is "0", but must be more than the 0 before it`)
   })
 }

@@ -1,18 +1,34 @@
 // One run of the measuring car.
 import ./sheet { Problem, Sheet }
-import ./units { Cant, Distance, Feet, Gauge, Inches, feet_text }
+import ./units { Cant, Distance, Feet, Gauge, Inches, Length, feet_text }
 
 // A reading is none where its sensor gave no data.
 pub data Sample { distance: Distance, gauge: Gauge?, cant: Cant? }
 
-pub type Survey { pub readonly samples: List<Sample> }
+// `spacing` is how far apart the car is set to take its samples.
+pub type Survey { pub readonly samples: List<Sample>, pub readonly spacing: Length }
   claim @samples.size > 0
-  claim every i in 1..@samples.size { @samples[i - 1].distance < @samples[i].distance }
+  claim every later in 0..@samples.size {
+    every earlier in 0..later { @samples[earlier].distance < @samples[later].distance }
+  }
 
 pub fn Survey.start(self) -> Distance { @samples[0].distance }
 pub fn Survey.end(self) -> Distance { @samples[@samples.size - 1].distance }
 
-pub fn parse(text: Str) -> Survey {
+// Whether rows are missing between this sample and the one before it. A sample may come up to half
+// a spacing late, since no odometer is exact.
+pub fn Survey.skips_before(self, at: Int) -> Bool {
+  require 1 <= at < @samples.size
+  spec step = @samples[at].distance - @samples[at - 1].distance
+
+  // Even one dropped row is noticed, and a sample that comes on time is not taken for one.
+  claim if step >= @spacing * 2 { result }
+  claim if step <= @spacing { not result }
+
+  (@samples[at].distance - @samples[at - 1].distance) * 2 > @spacing * 3
+}
+
+pub fn parse(text: Str, spacing: Length) -> Survey {
   var rows = sheet.open(text, ["distance_ft", "gauge_in", "cant_in"]), samples = List<Sample>()
   while rows.next() {
     sample = Sample { distance: distance_in(rows), gauge: gauge_in(rows), cant: cant_in(rows) }
@@ -24,7 +40,7 @@ pub fn parse(text: Str) -> Survey {
   }
 
   if samples.is_empty() { fail Problem { message: "there are no samples" } }
-  Survey { samples }
+  Survey { samples, spacing }
 }
 
 fn distance_in(row: Sheet) -> Distance {

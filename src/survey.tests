@@ -1,4 +1,4 @@
-fn with_header(rows: Str) -> Survey { parse("distance_ft,gauge_in,cant_in\n{rows}") }
+fn with_header(rows: Str) -> Survey { parse("distance_ft,gauge_in,cant_in\n{rows}", 1) }
 
 // The line and message with which these rows are refused.
 fn refusal(rows: Str) -> Text {
@@ -7,7 +7,8 @@ fn refusal(rows: Str) -> Text {
 }
 
 test "columns are found by name, however a spreadsheet saved them" {
-  survey = parse("\u{feff}Cant_in, time ,GAUGE_IN, distance_ft\r\n-1.0625,9:00, 56.5 ,10\r\n\r\n")
+  survey =
+    parse("\u{feff}Cant_in, time ,GAUGE_IN, distance_ft\r\n-1.0625,9:00, 56.5 ,10\r\n\r\n", 1)
   expect survey.samples == [Sample { distance: 10, gauge: 56.5, cant: -1.0625 }]
 }
 
@@ -42,7 +43,12 @@ test "a number that no track could give is refused" {
 
 expect refusal("") == "0: there are no samples"
 
-expect parse("distance_ft,gauge_in\n0,56") fails Problem {
+expect parse("distance_ft,gauge_in\n0,56", 1) fails Problem {
   message: "the header has no column named cant_in",
   ..,
+}
+
+test "a sample may be half a spacing late before rows count as missing" {
+  survey = with_header("0,56,0\n1.5,56,0\n3.001,56,0")
+  expect not survey.skips_before(1) and survey.skips_before(2)
 }

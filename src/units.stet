@@ -10,6 +10,12 @@ pub type Length = Feet where 0 < it <= 1_000_000_000, "must be above 0 and at mo
 pub type Gauge = Inches where 0 < it <= 100, "must be above 0 and at most 100 inches"
 pub type Cant = Inches where -100 <= it <= 100
 
+// A stretch of track, by distance traveled. It includes both of its ends.
+pub data Span { from: Distance, to: Distance } where from <= to
+
+pub fn Span.length(self) -> Feet { @to - @from }
+pub spec fn Span.covers(self, at: Feet) -> Bool { @from <= at <= @to }
+
 pub fn feet_text(feet: Feet) -> Text { feet.text().without_trailing_zeros() }
 pub fn inches_text(inches: Inches) -> Text { inches.text().without_trailing_zeros() }
 

@@ -3,5 +3,5 @@
 set -eu
 
 printf 'distance_ft,gauge_in,cant_in\n0,56.5,0\n1,58,0\n' > run.csv
-"$PROGRAM" run.csv > out
+"$PROGRAM" run.csv --spacing 1 > out
 grep -qF '2 samples over 1 ft' out

@@ -1,0 +1,125 @@
+// Where a sensor's data is unbroken, and where it is missing. Each function takes a list that has
+// an item for each of the survey's samples.
+import ./survey { Survey }
+import ./units { Span }
+
+// Consecutive samples, by their positions in the survey. It includes both of its ends.
+pub data Run { first: Size, last: Size } where first <= last
+
+// Whether this sample and the one before it are both marked, with no rows missing between them.
+pub spec fn is_linked(survey: Survey, marks: [Bool], at: Int) -> Bool {
+  1 <= at < marks.size
+    and at < survey.samples.size
+    and marks[at - 1]
+    and marks[at]
+    and not survey.skips_before(at)
+}
+
+// Whether these samples are all marked, with no rows missing among them.
+pub spec fn is_unbroken(survey: Survey, marks: [Bool], run: Run) -> Bool {
+  run.last < marks.size
+    and marks[run.first]
+    and every at in run.first + 1..run.last + 1 { is_linked(survey, marks, at) }
+}
+
+// Groups the marked samples into unbroken runs.
+pub fn runs(survey: Survey, marks: [Bool]) -> List<Run> {
+  require marks.size == survey.samples.size
+  claim every run in result { is_unbroken(survey, marks, run) }
+
+  // No run could be longer.
+  claim every run in result {
+    not is_linked(survey, marks, run.first) and not is_linked(survey, marks, run.last + 1)
+  }
+
+  // Each marked sample is in one run, and only one.
+  claim every at, is_marked in marks {
+    if is_marked {
+      any run in result { run.first <= at <= run.last }
+    }
+  }
+
+  claim every k in 1..result.size { result[k - 1].last < result[k].first }
+
+  var found = List<Run>(), next = 0
+  while next < marks.size {
+    invariant 0 <= next <= marks.size and not is_linked(survey, marks, next)
+    invariant every run in found { run.last < next }
+    invariant every at in 0..next {
+      if marks[at] {
+        any run in found { run.first <= at <= run.last }
+      }
+    }
+
+    first = next
+    next += 1
+    if not marks[first] { continue }
+    while next < marks.size and marks[next] and not survey.skips_before(next) {
+      invariant first < next <= marks.size and marks[next - 1]
+      invariant every at in first + 1..next { is_linked(survey, marks, at) }
+
+      next += 1
+    }
+
+    found.push(Run { first, last: next - 1 })
+  }
+
+  found
+}
+
+// Whether the span includes these two samples, and so all the track between them.
+pub spec fn includes(span: Span, survey: Survey, first: Int, last: Int) -> Bool {
+  0 <= first <= last < survey.samples.size
+    and span.from <= survey.samples[first].distance
+    and survey.samples[last].distance <= span.to
+}
+
+pub spec fn has_no_data(span: Span, survey: Survey, has_data: [Bool]) -> Bool {
+  every at in 1..has_data.size {
+    not (includes(span, survey, at - 1, at) and is_linked(survey, has_data, at))
+  }
+}
+
+// The stretches with no data. Each reaches from the last reading before it to the first one after
+// it, or to an end of the survey.
+pub fn unmeasured(survey: Survey, has_data: [Bool]) -> List<Span> {
+  require has_data.size == survey.samples.size
+
+  // The track between two samples is listed unless both have data and no rows are missing.
+  claim every at in 1..has_data.size {
+    is_linked(survey, has_data, at) or any span in result { includes(span, survey, at - 1, at) }
+  }
+
+  claim has_data[0] or any span in result { includes(span, survey, 0, 0) }
+
+  // No other track is listed.
+  claim every span in result { has_no_data(span, survey, has_data) }
+
+  samples = survey.samples
+  var spans = List<Span>(), next = 0
+  while next < samples.size {
+    invariant 0 <= next <= samples.size
+    invariant every at in 1..next {
+      is_linked(survey, has_data, at) or any span in spans { includes(span, survey, at - 1, at) }
+    }
+
+    invariant next == 0 or has_data[0] or any span in spans { includes(span, survey, 0, 0) }
+    invariant next == 0 or next == samples.size or has_data[next - 1]
+
+    if not has_data[next] or (next > 0 and survey.skips_before(next)) {
+      first = max(next - 1, 0)
+      while next < samples.size - 1 and not has_data[next] {
+        invariant first <= next < samples.size
+        invariant every at in first + 1..next + 1 { not is_linked(survey, has_data, at) }
+
+        next += 1
+      }
+
+      spans.push(Span { from: samples[first].distance, to: samples[next].distance })
+    }
+
+    next += 1
+  }
+
+  spans
+}
