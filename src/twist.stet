@@ -1,0 +1,93 @@
+// Twist is the change in cant over a length of track. It belongs to the sample at the far end.
+import ./gaps
+import ./survey { Sample, Survey }
+import ./units { Feet, Inches, Length, Span }
+
+// Whether every sample from `first` to `last` has a cant, with no rows missing among them.
+pub spec fn has_cant_throughout(survey: Survey, first: Int, last: Int) -> Bool {
+  0 <= first <= last < survey.samples.size
+    and (every at in first..last + 1 { survey.samples[at].cant is not none })
+    and every at in first + 1..last + 1 { not survey.skips_before(at) }
+}
+
+// Whether the cant was measured without a break for this length before a sample.
+pub spec fn is_measured_before(survey: Survey, at: Int, length: Feet) -> Bool {
+  any first in 0..at {
+    has_cant_throughout(survey, first, at)
+      and survey.samples[at].distance - survey.samples[first].distance >= length
+  }
+}
+
+// The size of the twist at each sample, or none where it can't be computed.
+pub fn readings(survey: Survey, length: Length) -> List<Inches?> {
+  claim result.size == survey.samples.size
+
+  // No twist is computed across missing data, and it is computed everywhere else.
+  claim every at, twist in result {
+    (twist is not none) == is_measured_before(survey, at, length)
+  }
+
+  samples = survey.samples
+
+  // `back` is the last sample that is a whole length behind, or else the first since a break.
+  var twists = List<Inches?>(), back = 0
+  for at, sample in samples {
+    invariant twists.size == at and 0 <= back <= max(at - 1, 0)
+    invariant back >= at - 1 or has_cant_throughout(survey, back, at - 1)
+    invariant at == 0
+      or follows_break(survey, back)
+      or samples[at - 1].distance - samples[back].distance >= length
+    invariant every done, twist in twists {
+      (twist is not none) == is_measured_before(survey, done, length)
+    }
+
+    if follows_break(survey, at) { back = at }
+    start = sample.distance - length
+    while back < at and samples[back + 1].distance <= start {
+      invariant 0 <= back <= at and (back == at or has_cant_throughout(survey, back, at))
+      invariant follows_break(survey, back) or samples[back].distance <= start
+
+      back += 1
+    }
+
+    if samples[back].distance <= start {
+      twists.push(change_since(start, samples[back], samples[back + 1], sample))
+    } else {
+      twists.push(none)
+    }
+  }
+
+  twists
+}
+
+fn follows_break(survey: Survey, at: Int) -> Bool {
+  at == 0
+    or survey.samples[at - 1].cant is none
+    or survey.samples[at].cant is none
+    or survey.skips_before(at)
+}
+
+// How much the cant changes from `start` to `end`. The cant at `start` is on the straight line
+// between the samples on each side of it. The answer is rounded up to a whole unit, and limits are
+// whole units, so it is over a limit just when the exact change is.
+fn change_since(start: Feet, before: Sample, after: Sample, end: Sample) -> Inches {
+  require before.distance <= start < after.distance
+
+  step = (after.distance - before.distance).units
+  offset = (start - before.distance).units
+  rise = cant_units(after) - cant_units(before)
+  change_times_step = (cant_units(end) - cant_units(before)) * step - rise * offset
+  Inches.units(change_times_step.abs().ceil_div(step))
+}
+
+fn cant_units(sample: Sample) -> Int {
+  (sample.cant else panic("twist is only computed where there is cant")).units
+}
+
+// The stretches that have cant, but are too short to compute any twist on.
+pub fn too_short(survey: Survey, length: Length) -> List<Span> {
+  samples = survey.samples
+  gaps.runs(survey, samples.map(sample => sample.cant is not none))
+    .map(run => Span { from: samples[run.first].distance, to: samples[run.last].distance })
+    .filter(span => span.length() < length)
+}
