@@ -2,6 +2,7 @@
 
 pub type Feet = Decimal(3)
 pub type Inches = Decimal(4)
+pub type Mph = Int where it >= 0
 
 // These ranges are far beyond any railroad's. They keep the arithmetic from overflowing, and catch
 // a file that is in millimeters, or that writes -9999 for "no data".
