@@ -1,0 +1,110 @@
+// Finds the defects for one check. It knows nothing of mileposts, so a jump in them can't lengthen
+// or split a defect.
+import ./gaps { Run }
+import ./limits { Check, Rule }
+import ./survey { Survey }
+import ./twist
+import ./units { Distance, Gauge, Inches, Mph, Span }
+
+// A reading, and how far it is from perfect track in the way that its check looks at.
+pub data Reading { at: Distance, value: Inches, deviation: Inches }
+
+// `run` is the over-limit samples, and `span` is the track that they were measured over.
+pub data Defect { check: Check, run: Run, span: Span, worst: Reading, speed: Mph }
+
+// What a check reads at each sample, or none where it has no data.
+pub fn readings(survey: Survey, check: Check, nominal: Gauge) -> List<Reading?> {
+  claim result.size == survey.samples.size
+
+  values: List<Inches?> = match check {
+    :wide_gauge | :narrow_gauge => survey.samples.map(sample => sample.gauge)
+    :cant => survey.samples.map(sample => sample.cant)
+    :twist(length) => twist.readings(survey, length)
+  }
+
+  List.filled_by(values.size, at => values[at].map(value => Reading {
+    at: survey.samples[at].distance,
+    value,
+    deviation: deviation(check, value, nominal),
+  }))
+}
+
+fn deviation(check: Check, value: Inches, nominal: Gauge) -> Inches {
+  match check {
+    :wide_gauge => value - nominal
+    :narrow_gauge => nominal - value
+    :cant | :twist(_) => value.abs()
+  }
+}
+
+// The top speed that one reading allows, or none if it is missing or within the limits.
+pub fn speed_at(rule: Rule, reading: Reading?) -> Mph? { rule.speed_for((try reading).deviation) }
+
+pub fn over_limit(rule: Rule, readings: [Reading?]) -> List<Bool> {
+  claim result.size == readings.size
+  claim every at, is_over in result { is_over == (speed_at(rule, readings[at]) is not none) }
+
+  readings.map(reading => speed_at(rule, reading) is not none)
+}
+
+// Whether the defect's worst reading is one of its own, none is worse, and it sets the speed.
+pub spec fn is_rated_by_worst(defect: Defect, rule: Rule, readings: [Reading?]) -> Bool {
+  defect.run.last < readings.size
+    and (any at in defect.run.first..defect.run.last + 1 { readings[at] == defect.worst })
+    and (every at in defect.run.first..defect.run.last + 1 {
+      readings[at] is some(reading) and reading.deviation <= defect.worst.deviation
+    })
+    and rule.speed_for(defect.worst.deviation) == defect.speed
+}
+
+// Whether the defect reaches from its first sample, less any length of twist, to its last.
+pub spec fn is_placed_by_distance(defect: Defect, survey: Survey) -> Bool {
+  behind = if defect.check is :twist(length) { length } else { 0 }
+  defect.run.last < survey.samples.size
+    and defect.span.from == survey.samples[defect.run.first].distance - behind
+    and defect.span.to == survey.samples[defect.run.last].distance
+}
+
+pub fn find(survey: Survey, rule: Rule, readings: [Reading?]) -> List<Defect> {
+  require readings.size == survey.samples.size
+
+  // A defect is a whole run of over-limit samples, with no missing data in it.
+  claim result.map(defect => defect.run) == gaps.runs(survey, over_limit(rule, readings))
+  claim every defect in result {
+    is_rated_by_worst(defect, rule, readings) and is_placed_by_distance(defect, survey)
+  }
+
+  // No train is let over an over-limit reading faster than the table allows.
+  claim every at, reading in readings {
+    if speed_at(rule, reading) is some(speed) {
+      any defect in result {
+        defect.span.covers(survey.samples[at].distance) and defect.speed <= speed
+      }
+    }
+  }
+
+  gaps.runs(survey, over_limit(rule, readings)).map(run => describe(run, survey, rule, readings))
+}
+
+fn describe(run: Run, survey: Survey, rule: Rule, readings: [Reading?]) -> Defect {
+  require run.last < readings.size and readings.size == survey.samples.size
+  claim result.run == run
+  claim is_rated_by_worst(result, rule, readings) and is_placed_by_distance(result, survey)
+
+  var worst = readings[run.first] else panic("an over-limit sample has a reading")
+  for at in run.first + 1..run.last + 1 {
+    invariant any seen in run.first..at { readings[seen] == worst }
+    invariant every seen in run.first..at {
+      readings[seen] is some(reading) and reading.deviation <= worst.deviation
+    }
+
+    reading = readings[at] else panic("an over-limit sample has a reading")
+    if reading.deviation > worst.deviation { worst = reading }
+  }
+
+  var from = survey.samples[run.first].distance
+  if rule.check is :twist(length) { from -= length }
+  span = Span { from, to: survey.samples[run.last].distance }
+  speed = rule.speed_for(worst.deviation) else panic("the worst reading is over a limit")
+  Defect { check: rule.check, run, span, worst, speed }
+}

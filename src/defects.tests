@@ -1,0 +1,49 @@
+import ./limits { Limit }
+import ./survey
+import ./units { feet_text, inches_text }
+
+// Takes rows of distance,gauge,cant, and limits the speed to 40 over 1 inch, and to 10 over 2.
+fn found(check: Check, rows: Str) -> Text {
+  track = survey.parse("distance_ft,gauge_in,cant_in\n{rows.replace(" ", "\n")}", 1)
+  rule = Rule { check, limits: [Limit { over: 1, speed: 40 }, Limit { over: 2, speed: 10 }] }
+  find(track, rule, readings(track, check, 56)).map(defect => summary(defect)).join("; ")
+}
+
+fn summary(defect: Defect) -> Text {
+  span = "{feet_text(defect.span.from)}-{feet_text(defect.span.to)}"
+  "{span}, {inches_text(defect.worst.value)} at {feet_text(defect.worst.at)}, {defect.speed} mph"
+}
+
+test "consecutive over-limit samples are one defect, rated by its worst reading" {
+  expect found(:wide_gauge, "0,57, 1,57.5, 2,58.5, 3,57.5, 4,57, 5,57.1,")
+    == "1-3, 58.5 at 2, 10 mph; 5-5, 57.1 at 5, 40 mph"
+}
+
+test "of equally bad readings, the first is given" {
+  expect found(:wide_gauge, "0,58, 1,58,") == "0-1, 58 at 0, 40 mph"
+}
+
+test "the worst narrow gauge is the smallest" {
+  expect found(:narrow_gauge, "0,54.5, 1,53, 2,59,") == "0-1, 53 at 1, 10 mph"
+}
+
+test "cant counts on either rail" {
+  expect found(:cant, "0,,1.5 1,,-2.5 2,,-1") == "0-1, -2.5 at 1, 10 mph"
+}
+
+test "an empty cell or a missing row splits a defect" {
+  expect found(:wide_gauge, each("0,58, 1,, 2,59,", "0,58, 2,59,"))
+    == "0-0, 58 at 0, 40 mph; 2-2, 59 at 2, 10 mph"
+}
+
+test "the other sensor's missing data doesn't split a defect" {
+  expect found(:wide_gauge, "0,58,0 1,58, 2,58,0") == "0-2, 58 at 0, 40 mph"
+}
+
+test "a twist defect covers the track that the twist was measured over" {
+  expect found(:twist(2), "0,,0 1,,0 2,,0.75 3,,1.5 4,,1.5") == "1-3, 1.5 at 3, 40 mph"
+}
+
+test "a change in cant across missing data is no twist defect" {
+  expect found(:twist(2), "0,,0 1,,0 2,,0 3,, 4,,5 5,,5 6,,5") == ""
+}
