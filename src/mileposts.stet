@@ -1,0 +1,98 @@
+// The line's mileposts. It is a list of named sections that follow each other along the track. The
+// numbers rise evenly within a section, and may jump or repeat from one section to the next.
+import unicode
+import ./sheet { Problem, Sheet }
+import ./units { Feet }
+
+pub type Miles = Decimal(4)
+pub type Milepost = Miles where -100_000 <= it <= 100_000, "must be within 100,000 miles of 0"
+
+// A ten-thousandth of a mile is exactly 0.528 ft.
+const feet_per_unit: Feet = 0.528
+
+// A position is a number of feet along the track from the start of the line, and `start` is one.
+pub data Section { name: Text, from: Milepost, to: Milepost, start: Feet } where from < to
+
+pub fn Section.position_of(self, milepost: Milepost) -> Feet {
+  @start + feet_per_unit * (milepost - @from).units
+}
+
+pub fn Section.end(self) -> Feet { @position_of(@to) }
+
+// What a crew is told. The milepost alone may be on the line twice.
+pub data Place { milepost: Milepost, section: Text }
+
+pub fn Place.text(self) -> Text { "{@milepost} {@section}" }
+
+pub type Line { pub readonly sections: List<Section> }
+  claim @sections.size > 0 and @sections[0].start == 0
+  claim every k in 1..@sections.size { @sections[k].start == @sections[k - 1].end() }
+  claim every later in 0..@sections.size {
+    every earlier in 0..later { @sections[earlier].name != @sections[later].name }
+  }
+
+pub fn Line.end(self) -> Feet { @sections[@sections.size - 1].end() }
+
+// Which way the mileposts go as the car travels.
+pub type Direction = up | down
+
+// Whether the section has this place, and it is within 0.264 ft of the position.
+pub spec fn Section.has_near(self, place: Place, position: Feet) -> Bool {
+  @name == place.section
+    and @from <= place.milepost <= @to
+    and -264 <= @start.units + (place.milepost.units - @from.units) * 528 - position.units <= 264
+}
+
+// The nearest milepost. Right at a jump, it is on the section that the car is entering.
+pub fn Line.place_at(self, position: Feet, direction: Direction) -> Place {
+  require 0 <= position <= @end()
+  claim any section in @sections { section.has_near(result, position) }
+
+  found = match direction {
+    :up => @sections.find_last_where(section => section.start <= position)
+    :down => @sections.find_where(section => position <= section.end())
+  }
+
+  section = @sections[found else panic("the sections cover the line")]
+  past_start = ((position - section.start).units + feet_per_unit.units / 2) / feet_per_unit.units
+  Place { milepost: section.from + Miles.units(past_start), section: section.name }
+}
+
+// However the numbers repeat, a crew is never told the same for places that are a foot apart.
+pub proof fn places_are_unambiguous(line: Line, a: Feet, b: Feet, direction: Direction) {
+  require 0 <= a <= line.end() and 0 <= b <= line.end()
+  claim if line.place_at(a, direction) == line.place_at(b, direction) { -1 < a - b < 1 }
+}
+
+pub fn parse(text: Str) -> Line {
+  var rows = sheet.open(text, ["section", "from_mp", "to_mp"]), sections = List<Section>()
+  while rows.next() {
+    name = name_in(rows)
+    key = unicode.name_key(name)
+    if sections.any(other => other.name == name or unicode.name_key(other.name) == key) {
+      fail rows.bad_cell("section", "a new name, so that repeated mileposts can be told apart")
+    }
+
+    from = milepost_in(rows, "from_mp")
+    to = milepost_in(rows, "to_mp")
+    if to <= from { fail rows.bad_cell("to_mp", "more than from_mp") }
+    start: Feet = if sections.last() is some(previous) { previous.end() } else { 0 }
+    sections.push(Section { name, from, to, start })
+  }
+
+  if sections.is_empty() { fail Problem { message: "there are no sections" } }
+  Line { sections }
+}
+
+fn name_in(row: Sheet) -> Text {
+  name = unicode.trim(row.cell("section"))
+  if name.is_empty() or name.char_list().any(char => char.is_unsafe_to_print()) {
+    fail row.bad_cell("section", "a name that can be printed")
+  }
+
+  name
+}
+
+fn milepost_in(row: Sheet, column: Str) -> Milepost {
+  Milepost.of(row.number<Miles>(column)) else fail row.bad_cell(column, "within 100,000 of 0")
+}

@@ -1,0 +1,45 @@
+fn with_header(rows: Str) -> Line { parse("section,from_mp,to_mp\n{rows}") }
+
+// The line and message with which these rows are refused.
+fn refusal(rows: Str) -> Text {
+  _ = with_header(rows) catch e { return "{e.line else 0}: {e.message}" }
+  "accepted"
+}
+
+// Mileposts 10.5 to 11 repeat, and 11.5 to 20 are skipped.
+fn rerouted() -> Line { with_header("West,10,11\nBypass,10.5,11.5\nEast,20,21") }
+
+test "a repeated milepost is told apart by its section" {
+  expect rerouted().place_at(3960, :up).text() == "10.7500 West"
+  expect rerouted().place_at(6600, :up).text() == "10.7500 Bypass"
+  expect rerouted().place_at(11088, :up).text() == "20.1000 East"
+}
+
+test "a place right at a jump is on the section that the car is entering" {
+  expect rerouted().place_at(5280, :up).text() == "10.5000 Bypass"
+  expect rerouted().place_at(5280, :down).text() == "11.0000 West"
+}
+
+test "both ends of the line have a place" {
+  direction = each(Direction.all)
+  expect rerouted().place_at(0, direction).text() == "10.0000 West"
+  expect rerouted().place_at(15840, direction).text() == "21.0000 East"
+}
+
+test "a milepost is rounded to the nearest, and stays on its section" {
+  expect rerouted().place_at(0.263, :up).text() == "10.0000 West"
+  expect rerouted().place_at(0.264, :up).text() == "10.0001 West"
+  expect rerouted().place_at(5279.999, :up).text() == "11.0000 West"
+}
+
+test "sections need names that a crew can tell apart" {
+  expect refusal("Main,0,1\n{each("Main", " MAIN ")},0.5,2").contains("must be a new name")
+  expect refusal("{each("", "a\tb")},0,1").ends_with("must be a name that can be printed")
+}
+
+test "a bad milepost is refused" {
+  expect refusal("Main,1,1") == `2: to_mp is "1", but must be more than from_mp`
+  expect refusal("Main,0,1e6") == `2: to_mp is "1e6", but must be within 100,000 of 0`
+}
+
+expect refusal("") == "0: there are no sections"
