@@ -1,0 +1,61 @@
+// Mileposts 10.5 to 11 repeat, 11.5 to 20 are skipped, and there is no jump at 21.
+const rerouted = "section,from_mp,to_mp\nWest,10,11\nBypass,10.5,11.5\nEast,20,21\nYard,21,22"
+
+// The car's odometer reads 100 at the first sample.
+fn route(milepost: Milepost, section: Text?, direction: Direction, length: Feet) -> Route {
+  start = Start { milepost, section, direction }
+  Route(mileposts.parse(rerouted), start, Span { from: 100, to: 100 + length })
+}
+
+fn refusal(milepost: Milepost, section: Text?, direction: Direction, length: Feet) -> Text {
+  _ = route(milepost, section, direction, length) catch Misfit(misfit) { return misfit.message }
+  "accepted"
+}
+
+fn jump_list(run: Route) -> Text {
+  run.jumps()
+    .map(jump => "{feet_text(jump.distance)}: {jump.leaves.text()} > {jump.enters.text()}")
+    .join("; ")
+}
+
+test "a car that travels up the line meets the jumps in order" {
+  run = route(10.25, none, :up, 16000)
+  expect run.place(100).text() == "10.2500 West"
+  expect run.place(5380).text() == "10.7500 Bypass"
+  expect jump_list(run)
+    == "4060: 11.0000 West > 10.5000 Bypass; 9340: 11.5000 Bypass > 20.0000 East"
+  expect run.jumps().map(jump => jump.repeats) == [true, false]
+}
+
+test "a car can travel down the line" {
+  run = route(20.5, none, :down, 10560)
+  expect run.place(5380).text() == "11.0000 Bypass"
+  expect run.place(10660).text() == "10.5000 West"
+  expect jump_list(run)
+    == "2740: 20.0000 East > 11.5000 Bypass; 8020: 10.5000 Bypass > 11.0000 West"
+}
+
+test "jumps outside the survey are left out" {
+  expect jump_list(route(11.1, none, each(Direction.all), 100)) == ""
+}
+
+test "a start at a repeated milepost needs its section" {
+  expect refusal(10.75, none, :up, 1)
+    == "milepost 10.7500 repeats: give --section as one of West, Bypass"
+  expect route(10.75, "bypass", :up, 1).place(100).text() == "10.7500 Bypass"
+  expect route(21, none, :up, 1).place(100).text() == "21.0000 Yard"
+}
+
+test "a start that isn't on the line is refused" {
+  expect refusal(15, none, :up, 1) == "milepost 15.0000 is not on the line"
+  expect refusal(10.25, "East", :up, 1) == "milepost 10.2500 is not on East"
+  expect refusal(10.25, "North", :up, 1) == `the line has no section named "North"`
+}
+
+test "a survey may reach an end of the line, but not pass it" {
+  direction = each(Direction.all)
+  milepost: Milepost = if direction is :up { 21.9 } else { 10.1 }
+  expect refusal(milepost, none, direction, 528) == "accepted"
+  expect refusal(milepost, none, direction, 528.001)
+    .starts_with("the survey is 528.001 ft long, but the line ends 528 ft {direction.name} from")
+}
