@@ -1,0 +1,73 @@
+// Applies the whole table to a survey. Everything here is in distance traveled.
+import ./defects { Defect }
+import ./gaps
+import ./limits { Rule }
+import ./survey { Survey }
+import ./twist
+import ./units { Gauge, Length, Span }
+import ./zones { Zone }
+
+// Twist is missing wherever cant is. It is only named where cant was measured too briefly.
+pub type Missing = gauge | cant | twist(Length)
+
+pub data Unmeasured { span: Span, missing: Missing }
+
+// Each list is in the order of travel.
+pub data Findings { defects: List<Defect>, zones: List<Zone>, unmeasured: List<Unmeasured> }
+
+// Whether the zones hold trains to the speed that the rule allows at each over-limit sample.
+pub spec fn obeys(
+  limited: [Zone],
+  survey: Survey,
+  rule: Rule,
+  readings: [defects.Reading?],
+) -> Bool {
+  readings.size == survey.samples.size and every at, reading in readings {
+    if defects.speed_at(rule, reading) is some(speed) {
+      zones.is_held_to(limited, survey.samples[at].distance, speed)
+    }
+  }
+}
+
+pub fn inspect(survey: Survey, rules: [Rule], nominal: Gauge) -> Findings {
+  claim every rule in rules {
+    obeys(result.zones, survey, rule, defects.readings(survey, rule.check, nominal))
+  }
+
+  var found = List<Defect>()
+  for done, rule in rules {
+    invariant every earlier in rules[..done] {
+      obeys(as_zones(found), survey, earlier, defects.readings(survey, earlier.check, nominal))
+    }
+
+    found.append(defects.find(survey, rule, defects.readings(survey, rule.check, nominal)))
+  }
+
+  Findings {
+    zones: zones.governing(as_zones(found)),
+    defects: found.sorted_by(defect => defect.span.from.units),
+    unmeasured: unmeasured(survey, rules),
+  }
+}
+
+fn as_zones(found: [Defect]) -> List<Zone> {
+  found.map(defect => Zone { span: defect.span, speed: defect.speed })
+}
+
+fn unmeasured(survey: Survey, rules: [Rule]) -> List<Unmeasured> {
+  without_gauge = gaps.unmeasured(survey, survey.samples.map(sample => sample.gauge is not none))
+  without_cant = gaps.unmeasured(survey, survey.samples.map(sample => sample.cant is not none))
+  var all = labeled(without_gauge, :gauge) + labeled(without_cant, :cant)
+  for rule in rules {
+    if rule.check is :twist(length) {
+      all.append(labeled(twist.too_short(survey, length), :twist(length)))
+    }
+  }
+
+  all.sort_by(stretch => (stretch.span.from.units, stretch.span.to.units))
+  all
+}
+
+fn labeled(spans: [Span], missing: Missing) -> List<Unmeasured> {
+  spans.map(span => Unmeasured { span, missing })
+}
