@@ -2,18 +2,35 @@
 import cli
 import io
 import system
+import ./inspection
+import ./limits
+import ./mileposts { Direction, Milepost }
 import ./report
+import ./route { Route, Start }
 import ./sheet
 import ./survey
-import ./units { Length }
+import ./units { Gauge, Length, Span }
 
 // Finds defects and speed limits in a measuring car's track geometry file.
 data Options {
-  survey: cli.File,  // CSV of distance_ft, gauge_in, cant_in
-  spacing: Length,   // how far apart the car takes its samples
+  survey: cli.File,      // CSV with the columns distance_ft, gauge_in, cant_in
+  limits: cli.File,      // CSV with the columns check, length_ft, over_in, speed_mph
+  mileposts: cli.File,   // CSV with the columns section, from_mp, to_mp
+  start: Milepost,       // the milepost of the first sample
+  section: Text?,        // the section that it is on, if that milepost repeats
+  direction: Direction,  // which way the mileposts go as the car travels
+  spacing: Length,       // how far apart the car takes its samples
+  gauge: Gauge = 56.5,   // the nominal gauge
 }
 
-Options is cli.Cli { survey as "SURVEY", spacing as "--spacing FEET" }
+Options is cli.Cli {
+  survey as "SURVEY",
+  start as "--start MILEPOST",
+  section as "--section NAME",
+  direction as "--direction",
+  spacing as "--spacing FEET",
+  gauge as "--gauge INCHES"
+}
 
 // Why no report can be made, in words for the user.
 type Refusal { message: Text }
@@ -27,7 +44,16 @@ fn load<T: Owned>(file: cli.File, parse: fn(Str) -> T fails sheet.Problem) -> T 
 }
 
 fn make_report(options: Options) -> Text {
-  report.write(load(options.survey, text => survey.parse(text, options.spacing)))
+  rules = load(options.limits, text => limits.parse(text))
+  line = load(options.mileposts, text => mileposts.parse(text))
+  measured = load(options.survey, text => survey.parse(text, options.spacing))
+  start = Start { milepost: options.start, section: options.section, direction: options.direction }
+  path = Route(line, start, Span { from: measured.start(), to: measured.end() }) catch misfit {
+    fail Refusal { message: misfit.message }
+  }
+
+  findings = inspection.inspect(measured, rules, options.gauge)
+  report.write(measured, rules, options.gauge, path, findings)
 }
 
 fn main() -> u8 {

@@ -1,24 +1,92 @@
 // These tests run the real main on a simulated machine.
-import server/scenarios { CommandResult, run_command }
+import server/scenarios { CommandResult, run_command, write_file }
+
+const example_survey: [u8] = embed "../example/survey.csv"
+const example_limits: [u8] = embed "../example/limits.csv"
+const example_mileposts: [u8] = embed "../example/mileposts.csv"
+const example_report: [u8] = embed "../example/report.txt"
 
 fn with_tool(scene: fn()) {
   files = [
-    ("run.csv", "distance_ft,gauge_in,cant_in\n0,56.5,0\n1,58,0\n"),
-    ("bad.csv", "distance_ft,gauge_in,cant_in\n0,56.5,0\n0,58,0\n"),
+    ("survey.csv", example_survey),
+    ("limits.csv", example_limits),
+    ("mileposts.csv", example_mileposts),
   ]
 
-  scenarios.run(main, autostart: false, files: files.map(x => (x.0, x.1.bytes)), scene)
+  scenarios.run(main, autostart: false, files: files, scene)
 }
+
+fn run_with(options: Str) -> CommandResult {
+  run_command("survey.csv --limits limits.csv --mileposts mileposts.csv {options}")
+}
+
+const usual = "--start 1 --direction up --spacing 10"
 
 fn refused(message: Str) -> CommandResult {
   CommandResult { exit_code: 2, stderr: "trackcheck: {message}\n" }
 }
 
-test "a survey is read, or refused with its file and line" with scenarios {
+test "the example gives its report" with scenarios {
   with_tool(() => {
-    expect run_command("--spacing 1 run.csv") == CommandResult { stdout: "2 samples over 1 ft\n" }
-    expect run_command("--spacing 1 x.csv") == refused("x.csv: no such file or folder")
-    expect run_command("--spacing 1 bad.csv")
-      == refused(`bad.csv:3: distance_ft is "0", but must be more than the 0 before it`)
+    expect run_with("--start 12.45 --section West --direction up --spacing 10")
+      == CommandResult { stdout: example_report.utf8_lossy() }
+  })
+}
+
+test "good track gives a report that says what was and wasn't checked" with scenarios {
+  with_tool(() => {
+    write_file("survey.csv", "distance_ft,gauge_in,cant_in\n0,36,9\n528,37,0\n")
+    write_file("limits.csv", "check,length_ft,over_in,speed_mph\nwide_gauge,,1,10\n")
+    expected = """
+      Survey         1.0000 West to 0.9000 West, 528 ft, mileposts going down
+      Samples        2, spaced 528 ft
+      Nominal gauge  36 in
+      Checked        wide gauge
+      NOT CHECKED    narrow gauge, cant, twist (no limits in the table)
+
+      SPEED LIMITS: none
+
+      DEFECTS: none
+
+      UNMEASURED: none
+
+      MILEPOST JUMPS: none
+
+      """
+    expect run_with("--start 1 --direction down --spacing 528 --gauge 36")
+      == CommandResult { stdout: expected }
+  })
+}
+
+test "a speed of 0 is shown as STOP" with scenarios {
+  with_tool(() => {
+    write_file("survey.csv", "distance_ft,gauge_in,cant_in\n0,55.9,0\n")
+    expect run_with(usual).stdout.contains("0 ft  narrow gauge  55.9 in  1.0000 West   STOP\n")
+  })
+}
+
+test "a bad file is refused with its name and line, and no report" with scenarios {
+  with_tool(() => {
+    write_file("survey.csv", "distance_ft,gauge_in,cant_in\n0,56.5,0\n0,58,0\n")
+    expect run_with(usual)
+      == refused(`survey.csv:3: distance_ft is "0", but must be more than the 0 before it`)
+    write_file("mileposts.csv", "")
+    expect run_with(usual) == refused("mileposts.csv: the header has no column named section")
+    expect run_command("survey.csv --limits x.csv --mileposts mileposts.csv {usual}")
+      == refused("x.csv: no such file or folder")
+  })
+}
+
+test "a start that could be two places is refused" with scenarios {
+  with_tool(() => {
+    expect run_with("--start 12.45 --direction up --spacing 10")
+      == refused("milepost 12.4500 repeats: give --section as one of West, Bypass")
+  })
+}
+
+test "a bad option is refused" with scenarios {
+  with_tool(() => {
+    outcome = run_with(each("--start 1 --direction up --spacing 0", "{usual} --gauge 1435", ""))
+    expect outcome.exit_code == 2 and outcome.stdout == ""
   })
 }

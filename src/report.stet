@@ -1,8 +1,134 @@
-// Lays out the report that the inspector reads.
+// Lays out the report that the inspector reads. Mileposts only label what was found by distance.
+import unicode { Align }
+import ./defects { Defect }
+import ./inspection { Findings, Missing, Unmeasured }
+import ./limits { Check, Rule }
+import ./route { Route }
 import ./survey { Survey }
-import ./units { feet_text }
+import ./units { Gauge, Mph, Span, feet_text, inches_text }
+import ./zones { Zone }
 
-pub fn write(survey: Survey) -> Text {
-  samples = survey.samples.size.with_noun("sample", "samples")
-  "{samples} over {feet_text(survey.end() - survey.start())} ft\n"
+pub fn write(survey: Survey, rules: [Rule], nominal: Gauge, route: Route, found: Findings) -> Text {
+  parts = [
+    heading(survey, rules, nominal, route),
+    speed_limits(found.zones, route),
+    defect_list(found.defects, route),
+    unmeasured_list(found.unmeasured, route),
+    jump_list(route),
+  ]
+
+  parts.join("\n")
+}
+
+fn heading(survey: Survey, rules: [Rule], nominal: Gauge, route: Route) -> Text {
+  ends = "{route.place(survey.start()).text()} to {route.place(survey.end()).text()}"
+  length = feet_text(survey.end() - survey.start())
+  var rows: List<List<Text>> = [
+    ["Survey", "{ends}, {length} ft, mileposts going {route.direction.name}"],
+    ["Samples", "{survey.samples.size}, spaced {feet_text(survey.spacing)} ft"],
+    ["Nominal gauge", "{inches_text(nominal)} in"],
+    ["Checked", rules.map(rule => rule.check.title()).join(", ")],
+  ]
+
+  skipped = not_checked(rules)
+  if not skipped.is_empty() {
+    rows.push(["NOT CHECKED", "{skipped.join(", ")} (no limits in the table)"])
+  }
+
+  unicode.format_table(rows, [])
+}
+
+fn not_checked(rules: [Rule]) -> List<Text> {
+  plain: List<Check> = [:wide_gauge, :narrow_gauge, :cant]
+  var titles =
+    plain.filter(check => not rules.any(rule => rule.check == check)).map(check => check.title())
+  if not rules.any(rule => rule.check is :twist(_)) { titles.push("twist") }
+  titles
+}
+
+fn speed_limits(limited: [Zone], route: Route) -> Text {
+  rows = limited.map(zone => span_cells(zone.span, route) + [speed_text(zone.speed)])
+  span_table("SPEED LIMITS", [("Speed", :right)], rows)
+}
+
+fn defect_list(found: [Defect], route: Route) -> Text {
+  columns: List<Column> = [
+    ("Defect", :left),
+    ("Worst", :right),
+    ("Worst at", :left),
+    ("Speed", :right),
+  ]
+
+  rows = found.map(
+    defect => span_cells(defect.span, route) + [
+      defect.check.title(),
+      "{inches_text(defect.worst.value)} in",
+      route.place(defect.worst.at).text(),
+      speed_text(defect.speed),
+    ]
+  )
+
+  span_table("DEFECTS", columns, rows)
+}
+
+// A stretch where both sensors were out gets one row.
+fn unmeasured_list(stretches: [Unmeasured], route: Route) -> Text {
+  rows = stretches.chunks_by(stretch => stretch.span).map(same => {
+    span_cells(same[0].span, route)
+      + [same.map(stretch => missing_text(stretch.missing)).join(", ")]
+  })
+
+  span_table("UNMEASURED", [("Not measured", :left)], rows)
+}
+
+fn missing_text(missing: Missing) -> Text {
+  match missing {
+    :gauge => "gauge"
+    :cant => "cant, twist"
+    :twist(length) => Check.twist(length).title()
+  }
+}
+
+fn jump_list(route: Route) -> Text {
+  rows: List<List<Text>> = route.jumps().map(jump => [
+    jump.leaves.text(),
+    jump.enters.text(),
+    feet_text(jump.distance),
+    if jump.repeats { "repeat" } else { "jump" },
+  ])
+
+  columns: List<Column> = [
+    ("At", :left),
+    ("Becomes", :left),
+    ("Odometer", :right),
+    ("Numbers", :left),
+  ]
+  titled_table("MILEPOST JUMPS", columns, rows)
+}
+
+fn speed_text(speed: Mph) -> Text {
+  if speed == 0 { "STOP" } else { "{speed} mph" }
+}
+
+type Column = (Text, Align)
+
+fn span_cells(span: Span, route: Route) -> List<Text> {
+  [
+    route.place(span.from).text(),
+    route.place(span.to).text(),
+    feet_text(span.from),
+    "{feet_text(span.length())} ft",
+  ]
+}
+
+// A table whose rows begin with `span_cells`.
+fn span_table(title: Str, others: [Column], rows: [List<Text>]) -> Text {
+  first: List<Column> = [("From", :left), ("To", :left), ("Odometer", :right), ("Length", :right)]
+  titled_table(title, first + others, rows)
+}
+
+fn titled_table(title: Str, columns: [Column], rows: [List<Text>]) -> Text {
+  if rows.is_empty() { return "{title}: none\n" }
+  header = columns.map(column => column.0)
+  "{title}: {rows.size}\n" + unicode.format_table([header] + rows, columns.map(column => column.1))
 }

@@ -79,7 +79,7 @@ pub fn Route.jumps(self) -> List<Jump> {
       distance: @traveled.from + gone,
       leaves,
       enters,
-      repeats: ahead.from < back.to,
+      repeats: ahead.from < back.to and back.from < ahead.to,
     })
   }
 

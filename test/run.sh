@@ -1,7 +1,8 @@
 #!/bin/sh
-# Runs the built program, $PROGRAM, in an empty folder.
-set -eu
+# Runs the built program, $PROGRAM, on the example in README.md.
+set -e
 
-printf 'distance_ft,gauge_in,cant_in\n0,56.5,0\n1,58,0\n' > run.csv
-"$PROGRAM" run.csv --spacing 1 > out
-grep -qF '2 samples over 1 ft' out
+example=$(dirname "$0")/../example
+"$PROGRAM" "$example/survey.csv" --limits "$example/limits.csv" \
+  --mileposts "$example/mileposts.csv" --start 12.45 --section West --direction up --spacing 10 > out
+diff "$example/report.txt" out
