@@ -90,3 +90,10 @@ test "a bad option is refused" with scenarios {
     expect outcome.exit_code == 2 and outcome.stdout == ""
   })
 }
+
+test "the report warns of a spacing that would hide missing rows" with scenarios {
+  with_tool(() => {
+    expect run_with("--start 1 --direction up --spacing 20").stdout
+      .contains("WARNING        most samples")
+  })
+}

@@ -35,6 +35,13 @@ fn heading(survey: Survey, rules: [Rule], nominal: Gauge, route: Route) -> Text 
     rows.push(["NOT CHECKED", "{skipped.join(", ")} (no limits in the table)"])
   }
 
+  if survey.is_denser_than_spacing() {
+    rows.push([
+      "WARNING",
+      "most samples are closer than --spacing, so missing rows may go unnoticed",
+    ])
+  }
+
   unicode.format_table(rows, [])
 }
 

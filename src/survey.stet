@@ -15,8 +15,7 @@ pub type Survey { pub readonly samples: List<Sample>, pub readonly spacing: Leng
 pub fn Survey.start(self) -> Distance { @samples[0].distance }
 pub fn Survey.end(self) -> Distance { @samples[@samples.size - 1].distance }
 
-// Whether rows are missing between this sample and the one before it. A sample may come up to half
-// a spacing late, since no odometer is exact.
+// Whether rows are missing between this sample and the one before it.
 pub fn Survey.skips_before(self, at: Int) -> Bool {
   require 1 <= at < @samples.size
   spec step = @samples[at].distance - @samples[at - 1].distance
@@ -25,7 +24,23 @@ pub fn Survey.skips_before(self, at: Int) -> Bool {
   claim if step >= @spacing * 2 { result }
   claim if step <= @spacing { not result }
 
-  (@samples[at].distance - @samples[at - 1].distance) * 2 > @spacing * 3
+  is_too_far(@samples[at].distance - @samples[at - 1].distance, @spacing)
+}
+
+// A sample may come up to half a spacing late, since no odometer is exact.
+fn is_too_far(step: Feet, spacing: Length) -> Bool { step * 2 > spacing * 3 }
+
+// Whether most samples are so close together that a dropped row wouldn't be noticed, which means
+// that the spacing was given too large.
+pub fn Survey.is_denser_than_spacing(self) -> Bool {
+  var close = 0
+  for at in 1..@samples.size {
+    if not is_too_far((@samples[at].distance - @samples[at - 1].distance) * 2, @spacing) {
+      close += 1
+    }
+  }
+
+  close * 2 > @samples.size - 1
 }
 
 pub fn parse(text: Str, spacing: Length) -> Survey {

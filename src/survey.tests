@@ -52,3 +52,10 @@ test "a sample may be half a spacing late before rows count as missing" {
   survey = with_header("0,56,0\n1.5,56,0\n3.001,56,0")
   expect not survey.skips_before(1) and survey.skips_before(2)
 }
+
+test "a spacing is too large if it would hide a dropped row" {
+  expect with_header("0,56,0\n0.75,56,0\n1.5,56,0\n9,56,0").is_denser_than_spacing()
+  expect not with_header("0,56,0\n0.751,56,0\n1.502,56,0").is_denser_than_spacing()
+  expect not with_header("0,56,0\n0.1,56,0\n1,56,0").is_denser_than_spacing()
+  expect not with_header("0,56,0").is_denser_than_spacing()
+}
