@@ -97,3 +97,30 @@ test "the report warns of a spacing that would hide missing rows" with scenarios
       .contains("WARNING        most samples")
   })
 }
+
+type Input = survey | limits | mileposts
+
+// Changes one byte of one of the example's files, or cuts the file off there.
+test "a damaged file gives a report or a refusal, and never a crash" (
+  input: Input,
+  position: u16,
+  new_byte: u8?,
+) with scenarios {
+  var bytes = copy match input {
+    :survey => example_survey
+    :limits => example_limits
+    :mileposts => example_mileposts
+  }
+
+  at = Int(position) % bytes.size
+  if new_byte is some(byte) { bytes[at] = byte } else { bytes.truncate(at) }
+  with_tool(() => {
+    write_file("{input.name}.csv", bytes)
+    outcome = run_with("--start 12.45 --section West --direction up --spacing 10")
+    if outcome.exit_code == 0 {
+      expect outcome.stdout.contains("MILEPOST JUMPS") and outcome.stderr == ""
+    } else {
+      expect outcome.exit_code == 2 and outcome.stdout == "" and outcome.stderr.lines().size == 1
+    }
+  })
+}
