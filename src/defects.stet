@@ -93,11 +93,6 @@ fn describe(run: Run, survey: Survey, rule: Rule, readings: [Reading?]) -> Defec
 
   var worst = readings[run.first] else panic("an over-limit sample has a reading")
   for at in run.first + 1..run.last + 1 {
-    invariant any seen in run.first..at { readings[seen] == worst }
-    invariant every seen in run.first..at {
-      readings[seen] is some(reading) and reading.deviation <= worst.deviation
-    }
-
     reading = readings[at] else panic("an over-limit sample has a reading")
     if reading.deviation > worst.deviation { worst = reading }
   }

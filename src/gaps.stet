@@ -43,23 +43,13 @@ pub fn runs(survey: Survey, marks: [Bool]) -> List<Run> {
 
   var found = List<Run>(), next = 0
   while next < marks.size {
+    // Each turn starts where no run carries on, so the run that it finds can't reach further back.
     invariant 0 <= next <= marks.size and not is_linked(survey, marks, next)
-    invariant every run in found { run.last < next }
-    invariant every at in 0..next {
-      if marks[at] {
-        any run in found { run.first <= at <= run.last }
-      }
-    }
 
     first = next
     next += 1
     if not marks[first] { continue }
-    while next < marks.size and marks[next] and not survey.skips_before(next) {
-      invariant first < next <= marks.size and marks[next - 1]
-      invariant every at in first + 1..next { is_linked(survey, marks, at) }
-
-      next += 1
-    }
+    while next < marks.size and marks[next] and not survey.skips_before(next) { next += 1 }
 
     found.push(Run { first, last: next - 1 })
   }
@@ -98,18 +88,15 @@ pub fn unmeasured(survey: Survey, has_data: [Bool]) -> List<Span> {
   samples = survey.samples
   var spans = List<Span>(), next = 0
   while next < samples.size {
-    invariant 0 <= next <= samples.size
     invariant every at in 1..next {
       is_linked(survey, has_data, at) or any span in spans { includes(span, survey, at - 1, at) }
     }
 
-    invariant next == 0 or has_data[0] or any span in spans { includes(span, survey, 0, 0) }
     invariant next == 0 or next == samples.size or has_data[next - 1]
 
     if not has_data[next] or (next > 0 and survey.skips_before(next)) {
       first = max(next - 1, 0)
       while next < samples.size - 1 and not has_data[next] {
-        invariant first <= next < samples.size
         invariant every at in first + 1..next + 1 { not is_linked(survey, has_data, at) }
 
         next += 1

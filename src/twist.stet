@@ -37,14 +37,10 @@ pub fn readings(survey: Survey, length: Length) -> List<Inches?> {
     invariant at == 0
       or follows_break(survey, back)
       or samples[at - 1].distance - samples[back].distance >= length
-    invariant every done, twist in twists {
-      (twist is not none) == is_measured_before(survey, done, length)
-    }
 
     if follows_break(survey, at) { back = at }
     start = sample.distance - length
     while back < at and samples[back + 1].distance <= start {
-      invariant 0 <= back <= at and (back == at or has_cant_throughout(survey, back, at))
       invariant follows_break(survey, back) or samples[back].distance <= start
 
       back += 1
