@@ -14,3 +14,18 @@
 5. Where defects overlap, the lowest speed governs.
 6. A milepost jump never lengthens or splits a defect.
 7. A crew can always tell which of two repeated mileposts is meant.
+
+## Other rules
+- Each check makes its own defects, so wide gauge followed at once by narrow gauge is two. Cant that flips from one rail to the other while over the limit is one.
+- One sensor's missing data doesn't split the other sensor's defects.
+- Of equally bad readings in a defect, the first is given as its worst.
+- Twist is computed once at each sample, looking back. If its length starts between two samples, the cant there is taken on the straight line between them, and the twist is rounded up to 0.0001 in.
+- Two twist defects of one length can overlap, since each covers the track that it was measured over.
+- Speed limits that touch are joined if their speeds are equal. Where two meet, the lower holds at the shared point.
+- An unmeasured stretch reaches from the last reading before it to the first one after it, or to an end of the survey. A sensor's gaps are listed even if the table has no limits for it.
+- A place right at a milepost jump is named on the section that the car is entering.
+- A mile is 5,280 ft of travel from `--start`. The odometer isn't corrected for drift, and a long or short mile needs a new section.
+- A survey that runs off an end of the line is refused.
+- A table is refused if it lists a deviation twice for a check, or gives a larger one a higher speed.
+- Section names are compared without regard to case.
+- A number with too many decimal places is refused, and never rounded. So is a gauge or cant beyond 100 in, or a gauge of 0 or less.
