@@ -27,5 +27,5 @@
 - A mile is 5,280 ft of travel from `--start`. The odometer isn't corrected for drift, and a long or short mile needs a new section.
 - A survey that runs off an end of the line is refused.
 - A table is refused if it lists a deviation twice for a check, or gives a larger one a higher speed.
-- Section names are compared without regard to case.
+- Section names are compared without regard to case, invisible characters, or the kind and number of spaces between words. Letters of different alphabets that look alike count as different.
 - A number with too many decimal places is refused, and never rounded. So is a gauge or cant beyond 100 in, or a gauge of 0 or less.

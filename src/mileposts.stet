@@ -24,6 +24,17 @@ pub data Place { milepost: Milepost, section: Text }
 
 pub fn Place.text(self) -> Text { "{@milepost} {@section}" }
 
+// What a reader sees of a section's name. Case, the kind and number of spaces between its words,
+// and invisible characters don't tell two names apart.
+pub fn name_key(name: Str) -> Text {
+  var visible = ""
+  for char in name.chars {
+    if not unicode.is_default_ignorable(char) { visible.push_char(char) }
+  }
+
+  unicode.name_key(unicode.words(visible).join(" "))
+}
+
 pub type Line { pub readonly sections: List<Section> }
   claim @sections.size > 0 and @sections[0].start == 0
   claim every k in 1..@sections.size { @sections[k].start == @sections[k - 1].end() }
@@ -68,8 +79,8 @@ pub fn parse(text: Str) -> Line {
   var rows = sheet.open(text, ["section", "from_mp", "to_mp"]), sections = List<Section>()
   while rows.next() {
     name = name_in(rows)
-    key = unicode.name_key(name)
-    if sections.any(other => other.name == name or unicode.name_key(other.name) == key) {
+    key = name_key(name)
+    if sections.any(other => other.name == name or name_key(other.name) == key) {
       fail rows.bad_cell("section", "a new name, so that repeated mileposts can be told apart")
     }
 
@@ -86,7 +97,7 @@ pub fn parse(text: Str) -> Line {
 
 fn name_in(row: Sheet) -> Text {
   name = unicode.trim(row.cell("section"))
-  if name.is_empty() or name.char_list().any(char => char.is_unsafe_to_print()) {
+  if name_key(name).is_empty() or name.char_list().any(char => char.is_unsafe_to_print()) {
     fail row.bad_cell("section", "a name that can be printed")
   }
 

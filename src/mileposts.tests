@@ -37,6 +37,16 @@ test "sections need names that a crew can tell apart" {
   expect refusal("{each("", "a\tb")},0,1").ends_with("must be a name that can be printed")
 }
 
+test "names that differ only in their spaces or in invisible characters are one name" {
+  twin = each("Old  Main", "Old\u{a0}Main", "Old Main\u{200b}", "\u{feff}Old Ma\u{ad}in")
+  expect refusal("Old Main,0,1\n{twin},0.5,2").contains("must be a new name")
+}
+
+test "a name has to show, and names that look different are accepted" {
+  expect refusal("\u{200b},0,1").ends_with("must be a name that can be printed")
+  expect refusal("Old Main,0,1\nOldMain,0.5,2\nOld Main 2,1,3\nOld Maín,2,4") == "accepted"
+}
+
 test "a bad milepost is refused" {
   expect refusal("Main,1,1") == `2: to_mp is "1", but must be more than from_mp`
   expect refusal("Main,0,1e6") == `2: to_mp is "1e6", but must be within 100,000 of 0`

@@ -1,5 +1,4 @@
 // Lays a survey on the line, so that each distance traveled has a milepost.
-import unicode
 import ./mileposts { Direction, Line, Milepost, Place, Section }
 import ./units { Distance, Feet, Span, feet_text }
 
@@ -50,7 +49,7 @@ fn position_of(line: Line, start: Start) -> Feet {
 
 fn is_named(section: Section, name: Text?) -> Bool {
   wanted = name else return true
-  unicode.name_key(wanted) == unicode.name_key(section.name)
+  mileposts.name_key(wanted) == mileposts.name_key(section.name)
 }
 
 pub fn Route.place(self, distance: Distance) -> Place {

@@ -46,6 +46,12 @@ test "a start at a repeated milepost needs its section" {
   expect route(21, none, :up, 1).place(100).text() == "21.0000 Yard"
 }
 
+test "a section can be named as it looks in the report" {
+  line = mileposts.parse("section,from_mp,to_mp\nWest,0,1\nOld\u{a0}Main\u{200b},0,1")
+  start = Start { milepost: 0.5, section: "Old Main", direction: :up }
+  expect Route(line, start, Span { from: 0, to: 0 }).place(0).section == line.sections[1].name
+}
+
 test "a start that isn't on the line is refused" {
   expect refusal(15, none, :up, 1) == "milepost 15.0000 is not on the line"
   expect refusal(10.25, "East", :up, 1) == "milepost 10.2500 is not on East"
