@@ -1,10 +1,10 @@
 // Compares the whole command with a slow model of SPEC.md, which calls none of the program's code.
 // The model counts distance in ticks of 0.01 mile, and readings in whole inches.
+import random
 import server/scenarios { run_command }
 import ./main
 
 const spacing = 2
-const twist_length = 3
 
 table Step | ticks: Int {
   on_time  | 2
@@ -19,34 +19,40 @@ type Offset = Int where -3 <= it <= 3
 data Drawn { step: Step, gauge: Offset?, cant: Offset? }
 data Point { tick: Int, gauge: Offset?, cant: Offset? }
 
-const limits_file = """
-  check,length_ft,over_in,speed_mph
-  wide_gauge,,2,10
-  wide_gauge,,1,40
-  narrow_gauge,,1,25
-  cant,,2,30
-  twist,158.4,1,50
-  twist,158.4,3,5
-  """
+type TwistTicks = Int where 1 <= it <= 7
+type Kind = wide | narrow | cant | twist(TwistTicks)
 
-table Kind | title: Str       | behind: Int {
-  wide     | "wide gauge"     | 0
-  narrow   | "narrow gauge"   | 0
-  cant     | "cant"           | 0
-  twist    | "158.4 ft twist" | 3
+fn Kind.behind(self) -> Int {
+  if self is :twist(ticks) { ticks } else { 0 }
 }
 
-// Deviations are in sixths of an inch, which makes the cant between two samples a whole number.
-fn speed_for(kind: Kind, sixths: Int) -> Int? {
-  match kind {
-    :wide if sixths > 12 => 10
-    :wide if sixths > 6 => 40
-    :narrow if sixths > 6 => 25
-    :cant if sixths > 12 => 30
-    :twist if sixths > 18 => 5
-    :twist if sixths > 6 => 50
-    else => none
+fn Kind.title(self) -> Text {
+  match self {
+    :wide => "wide gauge"
+    :narrow => "narrow gauge"
+    :cant => "cant"
+    :twist(ticks) => "{feet(ticks)} ft twist"
   }
+}
+
+// A row of the limits file. There are few speeds, so that neighbors often have the same one.
+type Over = Int where 0 <= it <= 3
+type Speed = Int where it is 0 | 5 | 10 | 25 | 30 | 40 | 50
+data Row { kind: Kind, over: Over, speed: Speed }
+
+// What the odometer reads at the first sample, in thousandths of a foot.
+type Odometer = Int where -999_000_000_000 <= it <= 999_000_000_000
+
+// Where the samples are, which only changes how the report labels them.
+data Trip { odometer: Odometer, is_up: Bool }
+
+// The checks that the table has, in the order that it first names them.
+fn kinds_in(limits: [Row]) -> List<Kind> { Set.of(limits.map(row => row.kind)).keys() }
+
+// Deviations are in sixths of an inch, which makes the cant between two samples a whole number.
+fn speed_for(limits: [Row], kind: Kind, sixths: Int) -> Int? {
+  exceeded = limits.filter(row => row.kind == kind and sixths > 6 * row.over)
+  (try exceeded.max_by(row => row.over)).speed
 }
 
 fn is_gap(before: Point, after: Point) -> Bool { after.tick - before.tick >= 2 * spacing }
@@ -67,24 +73,24 @@ fn deviation(points: [Point], point: Point, kind: Kind) -> Int? {
     :wide => 6 * (try point.gauge)
     :narrow => -6 * (try point.gauge)
     :cant => 6 * (try point.cant).abs()
-    :twist => {
-      for tick in point.tick - twist_length..point.tick { _ = try cant_at(points, tick) }
-      (6 * (try point.cant) - (try cant_at(points, point.tick - twist_length))).abs()
+    :twist(length) => {
+      for tick in point.tick - length..point.tick { _ = try cant_at(points, tick) }
+      (6 * (try point.cant) - (try cant_at(points, point.tick - length))).abs()
     }
   }
 }
 
 data Found { kind: Kind, from: Int, to: Int, worst: Point, sixths: Int, speed: Int }
 
-fn model_defects(points: [Point]) -> List<Found> {
+fn model_defects(points: [Point], limits: [Row]) -> List<Found> {
   var all = List<Found>()
-  for kind in Kind.all {
+  for kind in kinds_in(limits) {
     for at, point in points {
       sixths = deviation(points, point, kind) else continue
-      speed = speed_for(kind, sixths) else continue
+      speed = speed_for(limits, kind, sixths) else continue
       var found = Found {
         kind,
-        from: point.tick - kind.behind,
+        from: point.tick - kind.behind(),
         to: point.tick,
         worst: point,
         sixths,
@@ -120,8 +126,8 @@ fn line_file(is_up: Bool) -> Str {
   }
 }
 
-fn place(tick: Int, is_up: Bool) -> Text {
-  (hundredths, section) = match (is_up, tick) {
+fn place(tick: Int, trip: Trip) -> Text {
+  (hundredths, section) = match (trip.is_up, tick) {
     (true, 0..=9) => (tick, "A")
     (true, 10..=16) => (5 + tick - 10, "B")
     (true, _) => (500 + tick - 17, "C")
@@ -133,27 +139,39 @@ fn place(tick: Int, is_up: Bool) -> Text {
   "{hundredths / 100}.{(hundredths % 100).zero_pad(2)}00 {section}"
 }
 
-fn feet(ticks: Int) -> Text {
-  "{ticks * 528 / 10}.{ticks * 528 % 10}".without_trailing_zeros()
+fn decimal(units: Int, places: Int) -> Text {
+  one = Int(10).pow(places)
+  "{if units < 0 { "-" } else { "" }}{units.abs() / one}.{(units.abs() % one).zero_pad(places)}"
 }
 
-fn stretch(from: Int, to: Int, is_up: Bool) -> Text {
-  "{place(from, is_up)} {place(to, is_up)} {feet(from)} {feet(to - from)} ft"
+fn feet(ticks: Int) -> Text { decimal(ticks * 528, 1).without_trailing_zeros() }
+
+fn odometer_at(tick: Int, trip: Trip) -> Text {
+  decimal(trip.odometer + tick * 52_800, 3).without_trailing_zeros()
 }
 
-fn defect_row(found: Found, is_up: Bool) -> Text {
+fn stretch(from: Int, to: Int, trip: Trip) -> Text {
+  "{place(from, trip)} {place(to, trip)} {odometer_at(from, trip)} {feet(to - from)} ft"
+}
+
+fn speed_cell(speed: Int) -> Text {
+  if speed > 0 { "{speed} mph" } else { "STOP" }
+}
+
+fn defect_row(found: Found, trip: Trip) -> Text {
   worst = match found.kind {
     :wide | :narrow => "{56 + (found.worst.gauge else panic("it was measured"))}"
     :cant => "{found.worst.cant else panic("it was measured")}"
-    :twist => "{found.sixths / 6}{["", ".1667", ".3334", ".5", ".6667", ".8334"][found.sixths % 6]}"
+    :twist(_) =>
+      "{found.sixths / 6}{["", ".1667", ".3334", ".5", ".6667", ".8334"][found.sixths % 6]}"
   }
 
-  "{stretch(found.from, found.to, is_up)} {found.kind.title} {worst} in "
-    + "{place(found.worst.tick, is_up)} {found.speed} mph"
+  "{stretch(found.from, found.to, trip)} {found.kind.title()} {worst} in "
+    + "{place(found.worst.tick, trip)} {speed_cell(found.speed)}"
 }
 
 // Looks at each tick, and halfway between each two, and groups those that have the same speed.
-fn speed_rows(all: [Found], last_tick: Int, is_up: Bool) -> List<Text> {
+fn speed_rows(all: [Found], last_tick: Int, trip: Trip) -> List<Text> {
   speeds = List.filled_by(2 * last_tick + 1, half => {
     (
       half,
@@ -162,7 +180,7 @@ fn speed_rows(all: [Found], last_tick: Int, is_up: Bool) -> List<Text> {
   })
 
   speeds.chunks_by(pair => pair.1).filter_map(same => {
-    "{stretch(same[0].0 / 2, (same[same.size - 1].0 + 1) / 2, is_up)} {try same[0].1} mph"
+    "{stretch(same[0].0 / 2, (same[same.size - 1].0 + 1) / 2, trip)} {speed_cell(try same[0].1)}"
   })
 }
 
@@ -182,7 +200,7 @@ fn holes(points: [Point], has_data: fn(Point) -> Bool) -> List<(Int, Int)> {
   found
 }
 
-fn unmeasured_rows(points: [Point], is_up: Bool) -> List<Text> {
+fn unmeasured_rows(points: [Point], limits: [Row], trip: Trip) -> List<Text> {
   var missing = Map<(Int, Int), List<Text>>()
   for hole in holes(points, point => point.gauge is not none) {
     missing.get_or_insert(hole, []).push("gauge")
@@ -194,12 +212,14 @@ fn unmeasured_rows(points: [Point], is_up: Bool) -> List<Text> {
 
   ticks = List.filled_by(points[points.size - 1].tick + 1, tick => tick)
   for same in ticks.chunks_by(tick => cant_at(points, tick) is not none) {
-    if cant_at(points, same[0]) is not none and same.size <= twist_length {
-      missing.get_or_insert((same[0], same[same.size - 1]), []).push(Kind.twist.title)
+    for kind in kinds_in(limits) {
+      if cant_at(points, same[0]) is not none and same.size <= kind.behind() {
+        missing.get_or_insert((same[0], same[same.size - 1]), []).push(kind.title())
+      }
     }
   }
 
-  missing.keys().sorted().map(span => "{stretch(span.0, span.1, is_up)} {missing[span].join(", ")}")
+  missing.keys().sorted().map(span => "{stretch(span.0, span.1, trip)} {missing[span].join(", ")}")
 }
 
 // The rows of one of the report's tables, with single spaces.
@@ -218,28 +238,114 @@ fn cell(inches: Int?) -> Text {
   if inches is some(known) { "{known}" } else { "" }
 }
 
-test "the report matches the model" (first: Drawn, others: List<Drawn>, is_up: Bool)
-    with scenarios {
-  var points: List<Point> = [Point { tick: 0, gauge: first.gauge, cant: first.cant }]
-  for drawn in others {
-    tick = points[points.size - 1].tick + drawn.step.ticks
+fn survey_file(points: [Point], trip: Trip) -> Text {
+  rows = points.map(point => {
+    "{odometer_at(point.tick, trip)},{cell(point.gauge.map(by => 56 + by))},{cell(point.cant)}\n"
+  })
+
+  "distance_ft,gauge_in,cant_in\n{rows.join("")}"
+}
+
+fn limits_file(limits: [Row]) -> Text {
+  rows = limits.map(row => match row.kind {
+    :wide => "wide_gauge,,{row.over},{row.speed}\n"
+    :narrow => "narrow_gauge,,{row.over},{row.speed}\n"
+    :cant => "cant,,{row.over},{row.speed}\n"
+    :twist(ticks) => "twist,{feet(ticks)},{row.over},{row.speed}\n"
+  })
+
+  "check,length_ft,over_in,speed_mph\n{rows.join("")}"
+}
+
+// The first sample is at tick 0, whatever its step.
+fn points_of(samples: [Drawn]) -> List<Point> {
+  var points = List<Point>()
+  for drawn in samples {
+    tick = if points.last() is some(last) { last.tick + drawn.step.ticks } else { 0 }
     points.push(Point { tick, gauge: drawn.gauge, cant: drawn.cant })
   }
 
-  rows = points.map(
-    point => "{feet(point.tick)},{cell(point.gauge.map(by => 56 + by))},{cell(point.cant)}\n"
-  )
-  survey_file = "distance_ft,gauge_in,cant_in\n{rows.join("")}"
-  files = [("s", survey_file.bytes), ("l", limits_file.bytes), ("m", line_file(is_up).bytes)]
-  start = if is_up { "--start 0 --direction up" } else { "--start 500.1 --direction down" }
-  scenarios.run(main.main, autostart: false, files: files, () => {
+  points
+}
+
+fn expect_models_report(samples: [Drawn], limits: [Row], trip: Trip) {
+  points = points_of(samples)
+  files = [
+    ("s", survey_file(points, trip).into_bytes()),
+    ("l", limits_file(limits).into_bytes()),
+    ("m", copy line_file(trip.is_up).bytes),
+  ]
+
+  start = if trip.is_up { "--start 0 --direction up" } else { "--start 500.1 --direction down" }
+  scenarios.run(main.main, autostart: false, files: files.map(file => (file.0, file.1[..])), () => {
     outcome = run_command("s --limits l --mileposts m --gauge 56 --spacing {feet(spacing)} {start}")
     expect outcome.exit_code == 0
 
-    all = model_defects(points)
+    all = model_defects(points, limits)
     last_tick = points[points.size - 1].tick
-    expect rows_of(outcome.stdout, "DEFECTS") == all.map(found => defect_row(found, is_up))
-    expect rows_of(outcome.stdout, "SPEED LIMITS") == speed_rows(all, last_tick, is_up)
-    expect rows_of(outcome.stdout, "UNMEASURED") == unmeasured_rows(points, is_up)
+    expect rows_of(outcome.stdout, "DEFECTS") == all.map(found => defect_row(found, trip))
+    expect rows_of(outcome.stdout, "SPEED LIMITS") == speed_rows(all, last_tick, trip)
+    expect rows_of(outcome.stdout, "UNMEASURED") == unmeasured_rows(points, limits, trip)
   })
+}
+
+const full_table: List<Row> = [
+  Row { kind: :wide, over: 2, speed: 10 },
+  Row { kind: :wide, over: 1, speed: 40 },
+  Row { kind: :narrow, over: 1, speed: 25 },
+  Row { kind: :cant, over: 2, speed: 30 },
+  Row { kind: :twist(3), over: 1, speed: 50 },
+  Row { kind: :twist(3), over: 3, speed: 5 },
+]
+
+// Leaves out the rows for which a table is refused, which limits.tests covers.
+fn without_conflicts(rows: [Row]) -> List<Row> {
+  var kept = List<Row>()
+  for row in rows {
+    fits = kept.filter(other => other.kind == row.kind).all(other => {
+      other.over != row.over and (other.over - row.over) * (other.speed - row.speed) <= 0
+    })
+
+    if fits { kept.push(row) }
+  }
+
+  kept
+}
+
+test "the report matches the model" (first: Drawn, others: List<Drawn>, trip: Trip) with scenarios {
+  expect_models_report([first] + others, full_table, trip)
+}
+
+test "the report matches the model for any table" (
+  first: Drawn,
+  others: List<Drawn>,
+  first_row: Row,
+  other_rows: List<Row>,
+  trip: Trip,
+) with scenarios {
+  expect_models_report([first] + others, without_conflicts([first_row] + other_rows), trip)
+}
+
+// Generated lists are short and full of holes, so they seldom have room for a long twist. These
+// surveys lose data rarely, and their readings wander, so that defects last and overlap.
+test "the report matches the model on a long survey" (seed: u64, trip: Trip) with scenarios {
+  var rng = random.new(seed), samples = List<Drawn>(), gauge = 0, cant = 0
+  for _ in 0..40 {
+    gauge = (gauge + rng.below(3) - 1).clamp(-3, 3)
+    cant = (cant + rng.below(5) - 2).clamp(-3, 3)
+    samples.push(Drawn {
+      step: Step.all[if rng.below(4) == 0 { rng.below(4) } else { 0 }],
+      gauge: if rng.below(15) == 0 { none } else { gauge },
+      cant: if rng.below(15) == 0 { none } else { cant },
+    })
+  }
+
+  more: List<Row> = [
+    Row { kind: :twist(7), over: 2, speed: 25 },
+    Row { kind: :narrow, over: 2, speed: 0 },
+    Row { kind: :twist(1), over: 1, speed: 40 },
+    Row { kind: :twist(7), over: 3, speed: 0 },
+  ]
+
+  expect_models_report(samples, full_table + more, trip)
 }
