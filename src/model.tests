@@ -1,7 +1,7 @@
 // Compares the whole command with a slow model of SPEC.md, which calls none of the program's code.
 // The model counts distance in ticks of 0.01 mile, and readings in whole inches.
 import random
-import server/scenarios { run_command }
+import server/scenarios { run_command, write_file }
 import ./main
 
 const spacing = 2
@@ -43,8 +43,26 @@ data Row { kind: Kind, over: Over, speed: Speed }
 // What the odometer reads at the first sample, in thousandths of a foot.
 type Odometer = Int where -999_000_000_000 <= it <= 999_000_000_000
 
-// Where the samples are, which only changes how the report labels them.
-data Trip { odometer: Odometer, is_up: Bool }
+// A section of the line, whose lowest milepost is `low` ticks. They are close, so many repeat.
+type Low = Int where -5 <= it <= 10
+type SectionTicks = Int where 1 <= it <= 8
+data Piece { low: Int, ticks: Int }
+
+type Slack = Int where 0 <= it <= 9
+
+// Where the samples are, which only changes how the report labels them. The car passes the short
+// sections in this order, and then a long one.
+data Trip {
+  odometer: Odometer,
+  is_up: Bool,
+  short: List<(Low, SectionTicks)>,
+  long_low: Low,
+  ticks_before: Slack,  // how much of the line is behind the first sample
+  ticks_after: Slack,   // and at least how much is beyond the last
+}
+
+// A trip, with its sections made long enough for a survey.
+data Laid { trip: Trip, pieces: List<Piece>, last_tick: Int }
 
 // The checks that the table has, in the order that it first names them.
 fn kinds_in(limits: [Row]) -> List<Kind> { Set.of(limits.map(row => row.kind)).keys() }
@@ -117,26 +135,27 @@ fn model_defects(points: [Point], limits: [Row]) -> List<Found> {
   all.sorted_by(found => found.from)
 }
 
-// Going up from 0 on A, or down from 500.1 on C, the car meets a repeat and then a skip.
-fn line_file(is_up: Bool) -> Str {
-  if is_up {
-    "section,from_mp,to_mp\nA,0,0.1\nB,0.05,0.12\nC,5,1000"
-  } else {
-    "section,from_mp,to_mp\nA,0,400\nB,499.98,500.05\nC,500,500.1"
-  }
+fn laid_out(trip: Trip, last_tick: Int) -> Laid {
+  short = trip.short.map(((low, ticks)) => Piece { low, ticks })
+  left = trip.ticks_before + last_tick + trip.ticks_after - short.sum(piece => piece.ticks)
+  Laid { trip, pieces: short + [Piece { low: trip.long_low, ticks: max(left, 1) }], last_tick }
 }
 
-fn place(tick: Int, trip: Trip) -> Text {
-  (hundredths, section) = match (trip.is_up, tick) {
-    (true, 0..=9) => (tick, "A")
-    (true, 10..=16) => (5 + tick - 10, "B")
-    (true, _) => (500 + tick - 17, "C")
-    (false, 0..=9) => (50010 - tick, "C")
-    (false, 10..=16) => (50005 - (tick - 10), "B")
-    (false, _) => (40000 - (tick - 17), "A")
+// The milepost and section, once the car has gone this far into a section.
+fn label(laid: Laid, section: Int, gone: Int) -> Text {
+  piece = laid.pieces[section]
+  milepost = piece.low + if laid.trip.is_up { gone } else { piece.ticks - gone }
+  "{decimal(milepost * 100, 4)} S{section}"
+}
+
+fn place(tick: Int, laid: Laid) -> Text {
+  var gone = laid.trip.ticks_before + tick, section = 0
+  while section < laid.pieces.size - 1 and gone >= laid.pieces[section].ticks {
+    gone -= laid.pieces[section].ticks
+    section += 1
   }
 
-  "{hundredths / 100}.{(hundredths % 100).zero_pad(2)}00 {section}"
+  label(laid, section, gone)
 }
 
 fn decimal(units: Int, places: Int) -> Text {
@@ -146,19 +165,19 @@ fn decimal(units: Int, places: Int) -> Text {
 
 fn feet(ticks: Int) -> Text { decimal(ticks * 528, 1).without_trailing_zeros() }
 
-fn odometer_at(tick: Int, trip: Trip) -> Text {
-  decimal(trip.odometer + tick * 52_800, 3).without_trailing_zeros()
+fn odometer_at(tick: Int, laid: Laid) -> Text {
+  decimal(laid.trip.odometer + tick * 52_800, 3).without_trailing_zeros()
 }
 
-fn stretch(from: Int, to: Int, trip: Trip) -> Text {
-  "{place(from, trip)} {place(to, trip)} {odometer_at(from, trip)} {feet(to - from)} ft"
+fn stretch(from: Int, to: Int, laid: Laid) -> Text {
+  "{place(from, laid)} {place(to, laid)} {odometer_at(from, laid)} {feet(to - from)} ft"
 }
 
 fn speed_cell(speed: Int) -> Text {
   if speed > 0 { "{speed} mph" } else { "STOP" }
 }
 
-fn defect_row(found: Found, trip: Trip) -> Text {
+fn defect_row(found: Found, laid: Laid) -> Text {
   worst = match found.kind {
     :wide | :narrow => "{56 + (found.worst.gauge else panic("it was measured"))}"
     :cant => "{found.worst.cant else panic("it was measured")}"
@@ -166,13 +185,13 @@ fn defect_row(found: Found, trip: Trip) -> Text {
       "{found.sixths / 6}{["", ".1667", ".3334", ".5", ".6667", ".8334"][found.sixths % 6]}"
   }
 
-  "{stretch(found.from, found.to, trip)} {found.kind.title()} {worst} in "
-    + "{place(found.worst.tick, trip)} {speed_cell(found.speed)}"
+  "{stretch(found.from, found.to, laid)} {found.kind.title()} {worst} in "
+    + "{place(found.worst.tick, laid)} {speed_cell(found.speed)}"
 }
 
 // Looks at each tick, and halfway between each two, and groups those that have the same speed.
-fn speed_rows(all: [Found], last_tick: Int, trip: Trip) -> List<Text> {
-  speeds = List.filled_by(2 * last_tick + 1, half => {
+fn speed_rows(all: [Found], laid: Laid) -> List<Text> {
+  speeds = List.filled_by(2 * laid.last_tick + 1, half => {
     (
       half,
       all.filter(found => 2 * found.from <= half <= 2 * found.to).map(found => found.speed).min(),
@@ -180,7 +199,7 @@ fn speed_rows(all: [Found], last_tick: Int, trip: Trip) -> List<Text> {
   })
 
   speeds.chunks_by(pair => pair.1).filter_map(same => {
-    "{stretch(same[0].0 / 2, (same[same.size - 1].0 + 1) / 2, trip)} {speed_cell(try same[0].1)}"
+    "{stretch(same[0].0 / 2, (same[same.size - 1].0 + 1) / 2, laid)} {speed_cell(try same[0].1)}"
   })
 }
 
@@ -200,7 +219,7 @@ fn holes(points: [Point], has_data: fn(Point) -> Bool) -> List<(Int, Int)> {
   found
 }
 
-fn unmeasured_rows(points: [Point], limits: [Row], trip: Trip) -> List<Text> {
+fn unmeasured_rows(points: [Point], limits: [Row], laid: Laid) -> List<Text> {
   var missing = Map<(Int, Int), List<Text>>()
   for hole in holes(points, point => point.gauge is not none) {
     missing.get_or_insert(hole, []).push("gauge")
@@ -219,8 +238,27 @@ fn unmeasured_rows(points: [Point], limits: [Row], trip: Trip) -> List<Text> {
     }
   }
 
-  missing.keys().sorted().map(span => "{stretch(span.0, span.1, trip)} {missing[span].join(", ")}")
+  missing.keys().sorted().map(span => "{stretch(span.0, span.1, laid)} {missing[span].join(", ")}")
 }
+
+fn jump_rows(laid: Laid) -> List<Text> {
+  var rows = List<Text>(), tick = -laid.trip.ticks_before
+  for section in 1..laid.pieces.size {
+    left = laid.pieces[section - 1]
+    entered = laid.pieces[section]
+    tick += left.ticks
+    at = label(laid, section - 1, left.ticks)
+    becomes = label(laid, section, 0)
+    if tick < 0 or tick > laid.last_tick or at.cut(' ').0 == becomes.cut(' ').0 { continue }
+
+    repeats = ticks_on(left).has_any(ticks_on(entered))
+    rows.push("{at} {becomes} {odometer_at(tick, laid)} {if repeats { "repeat" } else { "jump" }}")
+  }
+
+  rows
+}
+
+fn ticks_on(piece: Piece) -> Set<Int> { Set.of(List.filled_by(piece.ticks, k => piece.low + k)) }
 
 // The rows of one of the report's tables, with single spaces.
 fn rows_of(report: Str, title: Str) -> List<Text> {
@@ -238,9 +276,9 @@ fn cell(inches: Int?) -> Text {
   if inches is some(known) { "{known}" } else { "" }
 }
 
-fn survey_file(points: [Point], trip: Trip) -> Text {
+fn survey_file(points: [Point], laid: Laid) -> Text {
   rows = points.map(point => {
-    "{odometer_at(point.tick, trip)},{cell(point.gauge.map(by => 56 + by))},{cell(point.cant)}\n"
+    "{odometer_at(point.tick, laid)},{cell(point.gauge.map(by => 56 + by))},{cell(point.cant)}\n"
   })
 
   "distance_ft,gauge_in,cant_in\n{rows.join("")}"
@@ -257,6 +295,16 @@ fn limits_file(limits: [Row]) -> Text {
   "check,length_ft,over_in,speed_mph\n{rows.join("")}"
 }
 
+fn line_file(laid: Laid) -> Text {
+  var rows = List<Text>()
+  for section, piece in laid.pieces {
+    rows.push("S{section},{decimal(piece.low, 2)},{decimal(piece.low + piece.ticks, 2)}\n")
+  }
+
+  if not laid.trip.is_up { rows.reverse() }
+  "section,from_mp,to_mp\n{rows.join("")}"
+}
+
 // The first sample is at tick 0, whatever its step.
 fn points_of(samples: [Drawn]) -> List<Point> {
   var points = List<Point>()
@@ -270,22 +318,25 @@ fn points_of(samples: [Drawn]) -> List<Point> {
 
 fn expect_models_report(samples: [Drawn], limits: [Row], trip: Trip) {
   points = points_of(samples)
-  files = [
-    ("s", survey_file(points, trip).into_bytes()),
-    ("l", limits_file(limits).into_bytes()),
-    ("m", copy line_file(trip.is_up).bytes),
-  ]
-
-  start = if trip.is_up { "--start 0 --direction up" } else { "--start 500.1 --direction down" }
-  scenarios.run(main.main, autostart: false, files: files.map(file => (file.0, file.1[..])), () => {
-    outcome = run_command("s --limits l --mileposts m --gauge 56 --spacing {feet(spacing)} {start}")
+  laid = laid_out(trip, points[points.size - 1].tick)
+  start = place(0, laid).replace(" ", " --section ")
+  direction = if trip.is_up { "up" } else { "down" }
+  options = "--gauge 56 --spacing {feet(spacing)} --start {start} --direction {direction}"
+  scenarios.run(main.main, autostart: false, () => {
+    write_file("s", survey_file(points, laid))
+    write_file("l", limits_file(limits))
+    write_file("m", line_file(laid))
+    outcome = run_command("s --limits l --mileposts m {options}")
     expect outcome.exit_code == 0
 
+    ends = "{place(0, laid)} to {place(laid.last_tick, laid)}, {feet(laid.last_tick)} ft"
+    expect outcome.stdout.starts_with("Survey         {ends}, mileposts going {direction}\n")
+
     all = model_defects(points, limits)
-    last_tick = points[points.size - 1].tick
-    expect rows_of(outcome.stdout, "DEFECTS") == all.map(found => defect_row(found, trip))
-    expect rows_of(outcome.stdout, "SPEED LIMITS") == speed_rows(all, last_tick, trip)
-    expect rows_of(outcome.stdout, "UNMEASURED") == unmeasured_rows(points, limits, trip)
+    expect rows_of(outcome.stdout, "DEFECTS") == all.map(found => defect_row(found, laid))
+    expect rows_of(outcome.stdout, "SPEED LIMITS") == speed_rows(all, laid)
+    expect rows_of(outcome.stdout, "UNMEASURED") == unmeasured_rows(points, limits, laid)
+    expect rows_of(outcome.stdout, "MILEPOST JUMPS") == jump_rows(laid)
   })
 }
 
