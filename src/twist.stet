@@ -18,6 +18,36 @@ pub spec fn is_measured_before(survey: Survey, at: Int, length: Feet) -> Bool {
   }
 }
 
+// Whether `twist` is the size of the change in cant from `start` to the sample `end`, rounded up.
+// The cant at `start` is the mean of the samples on each side, weighted by how near they are. Both
+// sides are multiplied by the step between those two, so nothing is divided.
+pub spec fn is_change(
+  twist: Inches,
+  start: Feet,
+  before: Sample,
+  after: Sample,
+  end: Sample,
+) -> Bool {
+  some(near) = before.cant else return false
+  some(far) = after.cant else return false
+  some(last) = end.cant else return false
+  behind = start.units - before.distance.units
+  ahead = after.distance.units - start.units
+  step = behind + ahead
+  change = last.units * step - (near.units * ahead + far.units * behind)
+  behind >= 0
+    and ahead > 0
+    and (twist.units - 1) * step < max(change, -change) <= twist.units * step
+}
+
+// Whether this is the twist over the length that ends at a sample.
+pub spec fn is_twist_at(twist: Inches, survey: Survey, at: Int, length: Feet) -> Bool {
+  samples = survey.samples
+  at < samples.size and any back in 0..at {
+    is_change(twist, samples[at].distance - length, samples[back], samples[back + 1], samples[at])
+  }
+}
+
 // The size of the twist at each sample, or none where it can't be computed.
 pub fn readings(survey: Survey, length: Length) -> List<Inches?> {
   claim result.size == survey.samples.size
@@ -25,6 +55,10 @@ pub fn readings(survey: Survey, length: Length) -> List<Inches?> {
   // No twist is computed across missing data, and it is computed everywhere else.
   claim every at, twist in result {
     (twist is not none) == is_measured_before(survey, at, length)
+  }
+
+  claim every at, twist in result {
+    if twist is some(size) { is_twist_at(size, survey, at, length) }
   }
 
   samples = survey.samples
@@ -56,6 +90,21 @@ pub fn readings(survey: Survey, length: Length) -> List<Inches?> {
   twists
 }
 
+// Between two samples that are just the length apart, the twist is the plain difference in cant.
+pub proof fn is_exact_between_samples(
+  twist: Inches,
+  survey: Survey,
+  first: Size,
+  last: Size,
+  length: Length,
+) {
+  require first < last < survey.samples.size and is_twist_at(twist, survey, last, length)
+  require survey.samples[last].distance - survey.samples[first].distance == length
+  claim survey.samples[first].cant is some(a)
+    and survey.samples[last].cant is some(b)
+    and twist == max(a - b, b - a)
+}
+
 fn follows_break(survey: Survey, at: Int) -> Bool {
   at == 0
     or survey.samples[at - 1].cant is none
@@ -68,6 +117,7 @@ fn follows_break(survey: Survey, at: Int) -> Bool {
 // whole units, so it is over a limit just when the exact change is.
 fn change_since(start: Feet, before: Sample, after: Sample, end: Sample) -> Inches {
   require before.distance <= start < after.distance
+  claim is_change(result, start, before, after, end)
 
   step = (after.distance - before.distance).units
   offset = (start - before.distance).units
