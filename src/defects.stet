@@ -12,9 +12,41 @@ pub data Reading { at: Distance, value: Inches, deviation: Inches }
 // `run` is the over-limit samples, and `span` is the track that they were measured over.
 pub data Defect { check: Check, run: Run, span: Span, worst: Reading, speed: Mph }
 
+// Whether there is data for this check at a sample.
+pub spec fn is_measured_at(survey: Survey, at: Int, check: Check) -> Bool {
+  0 <= at < survey.samples.size and match check {
+    :wide_gauge | :narrow_gauge => survey.samples[at].gauge is not none
+    :cant => survey.samples[at].cant is not none
+    :twist(length) => twist.is_measured_before(survey, at, length)
+  }
+}
+
+// Whether this is what the car measured at a sample, with its deviation as README.md defines it.
+pub spec fn Reading.is_taken_at(
+  self,
+  survey: Survey,
+  at: Int,
+  check: Check,
+  nominal: Gauge,
+) -> Bool {
+  sample = survey.samples.get(at) else return false
+  @at == sample.distance and match check {
+    :wide_gauge => sample.gauge == @value and nominal + @deviation == @value
+    :narrow_gauge => sample.gauge == @value and nominal - @deviation == @value
+    :cant => sample.cant == @value and @deviation == max(@value, -@value)
+    :twist(length) => twist.is_twist_at(@value, survey, at, length) and @deviation == @value
+  }
+}
+
 // What a check reads at each sample, or none where it has no data.
 pub fn readings(survey: Survey, check: Check, nominal: Gauge) -> List<Reading?> {
   claim result.size == survey.samples.size
+
+  // No reading is lost, made up or changed.
+  claim every at, reading in result { (reading is not none) == is_measured_at(survey, at, check) }
+  claim every at, reading in result {
+    if reading is some(taken) { taken.is_taken_at(survey, at, check, nominal) }
+  }
 
   values: List<Inches?> = match check {
     :wide_gauge | :narrow_gauge => survey.samples.map(sample => sample.gauge)
@@ -70,6 +102,7 @@ pub fn find(survey: Survey, rule: Rule, readings: [Reading?]) -> List<Defect> {
 
   // A defect is a whole run of over-limit samples, with no missing data in it.
   claim result.map(defect => defect.run) == gaps.runs(survey, over_limit(rule, readings))
+  claim every defect in result { defect.check == rule.check }
   claim every defect in result {
     is_rated_by_worst(defect, rule, readings) and is_placed_by_distance(defect, survey)
   }
@@ -88,7 +121,7 @@ pub fn find(survey: Survey, rule: Rule, readings: [Reading?]) -> List<Defect> {
 
 fn describe(run: Run, survey: Survey, rule: Rule, readings: [Reading?]) -> Defect {
   require run.last < readings.size and readings.size == survey.samples.size
-  claim result.run == run
+  claim result.run == run and result.check == rule.check
   claim is_rated_by_worst(result, rule, readings) and is_placed_by_distance(result, survey)
 
   var worst = readings[run.first] else panic("an over-limit sample has a reading")
