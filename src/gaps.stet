@@ -22,15 +22,17 @@ pub spec fn is_unbroken(survey: Survey, marks: [Bool], run: Run) -> Bool {
     and every at in run.first + 1..run.last + 1 { is_linked(survey, marks, at) }
 }
 
+// Whether the run is unbroken, and couldn't be longer.
+pub spec fn is_whole(survey: Survey, marks: [Bool], run: Run) -> Bool {
+  is_unbroken(survey, marks, run)
+    and not is_linked(survey, marks, run.first)
+    and not is_linked(survey, marks, run.last + 1)
+}
+
 // Groups the marked samples into unbroken runs.
 pub fn runs(survey: Survey, marks: [Bool]) -> List<Run> {
   require marks.size == survey.samples.size
-  claim every run in result { is_unbroken(survey, marks, run) }
-
-  // No run could be longer.
-  claim every run in result {
-    not is_linked(survey, marks, run.first) and not is_linked(survey, marks, run.last + 1)
-  }
+  claim every run in result { is_whole(survey, marks, run) }
 
   // Each marked sample is in one run, and only one.
   claim every at, is_marked in marks {
@@ -70,20 +72,50 @@ pub spec fn has_no_data(span: Span, survey: Survey, has_data: [Bool]) -> Bool {
   }
 }
 
+// Whether the span starts and ends right at these two samples.
+pub spec fn reaches(span: Span, survey: Survey, first: Int, last: Int) -> Bool {
+  0 <= first <= last < survey.samples.size
+    and span.from == survey.samples[first].distance
+    and span.to == survey.samples[last].distance
+}
+
+// Whether data is missing from `first` to `last`, with no reading between them, and each of them is
+// a reading or an end of the survey.
+pub spec fn is_hole(survey: Survey, has_data: [Bool], first: Int, last: Int) -> Bool {
+  0 <= first <= last < has_data.size
+    and (first == 0 or has_data[first])
+    and (last == has_data.size - 1 or has_data[last])
+    and (every at in first + 1..last { not has_data[at] })
+    and if first == last { not has_data[first] } else { not is_linked(survey, has_data, last) }
+}
+
+pub spec fn is_gap(span: Span, survey: Survey, has_data: [Bool]) -> Bool {
+  any first in 0..has_data.size {
+    any last in 0..has_data.size {
+      reaches(span, survey, first, last) and is_hole(survey, has_data, first, last)
+    }
+  }
+}
+
+// Whether the spans have all the track between two samples, unless both have data and no rows are
+// missing.
+pub spec fn lists_every_gap(spans: [Span], survey: Survey, has_data: [Bool]) -> Bool {
+  has_data.size == survey.samples.size
+    and (has_data[0] or any span in spans { includes(span, survey, 0, 0) })
+    and every at in 1..has_data.size {
+      is_linked(survey, has_data, at) or any span in spans { includes(span, survey, at - 1, at) }
+    }
+}
+
 // The stretches with no data. Each reaches from the last reading before it to the first one after
 // it, or to an end of the survey.
 pub fn unmeasured(survey: Survey, has_data: [Bool]) -> List<Span> {
   require has_data.size == survey.samples.size
-
-  // The track between two samples is listed unless both have data and no rows are missing.
-  claim every at in 1..has_data.size {
-    is_linked(survey, has_data, at) or any span in result { includes(span, survey, at - 1, at) }
-  }
-
-  claim has_data[0] or any span in result { includes(span, survey, 0, 0) }
+  claim lists_every_gap(result, survey, has_data)
 
   // No other track is listed.
   claim every span in result { has_no_data(span, survey, has_data) }
+  claim every span in result { is_gap(span, survey, has_data) }
 
   samples = survey.samples
   var spans = List<Span>(), next = 0

@@ -55,8 +55,8 @@ fn as_zones(found: [Defect]) -> List<Zone> {
 }
 
 fn unmeasured(survey: Survey, rules: [Rule]) -> List<Unmeasured> {
-  without_gauge = gaps.unmeasured(survey, survey.samples.map(sample => sample.gauge is not none))
-  without_cant = gaps.unmeasured(survey, survey.samples.map(sample => sample.cant is not none))
+  without_gauge = gaps.unmeasured(survey, survey.has_gauge())
+  without_cant = gaps.unmeasured(survey, survey.has_cant())
   var all = labeled(without_gauge, :gauge) + labeled(without_cant, :cant)
   for rule in rules {
     if rule.check is :twist(length) {

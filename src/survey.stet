@@ -15,6 +15,21 @@ pub type Survey { pub readonly samples: List<Sample>, pub readonly spacing: Leng
 pub fn Survey.start(self) -> Distance { @samples[0].distance }
 pub fn Survey.end(self) -> Distance { @samples[@samples.size - 1].distance }
 
+// Which samples each sensor read.
+pub fn Survey.has_gauge(self) -> List<Bool> {
+  claim result.size == @samples.size
+  claim every at, sample in @samples { result[at] == (sample.gauge is not none) }
+
+  @samples.map(sample => sample.gauge is not none)
+}
+
+pub fn Survey.has_cant(self) -> List<Bool> {
+  claim result.size == @samples.size
+  claim every at, sample in @samples { result[at] == (sample.cant is not none) }
+
+  @samples.map(sample => sample.cant is not none)
+}
+
 // Whether rows are missing between this sample and the one before it.
 pub fn Survey.skips_before(self, at: Int) -> Bool {
   require 1 <= at < @samples.size

@@ -1,5 +1,5 @@
 // Twist is the change in cant over a length of track. It belongs to the sample at the far end.
-import ./gaps
+import ./gaps { Run }
 import ./survey { Sample, Survey }
 import ./units { Feet, Inches, Length, Span }
 
@@ -130,10 +130,47 @@ fn cant_units(sample: Sample) -> Int {
   (sample.cant else panic("twist is only computed where there is cant")).units
 }
 
+// Whether the span is a whole run of cant, and is shorter than the length.
+pub spec fn is_too_short(span: Span, survey: Survey, has_cant: [Bool], length: Feet) -> Bool {
+  span.to - span.from < length and any run: Run {
+    gaps.is_whole(survey, has_cant, run) and gaps.reaches(span, survey, run.first, run.last)
+  }
+}
+
+// Whether the cant carries on unbroken from this sample to one that has a twist.
+pub spec fn leads_to_twist(survey: Survey, at: Int, length: Feet) -> Bool {
+  any later in at..survey.samples.size {
+    has_cant_throughout(survey, at, later) and is_measured_before(survey, later, length)
+  }
+}
+
+// Whether the spans have each sample whose cant leads to no twist.
+pub spec fn lists_every_short_run(spans: [Span], survey: Survey, length: Feet) -> Bool {
+  every at, sample in survey.samples {
+    sample.cant is none
+      or leads_to_twist(survey, at, length)
+      or any span in spans { span.covers(sample.distance) }
+  }
+}
+
 // The stretches that have cant, but are too short to compute any twist on.
 pub fn too_short(survey: Survey, length: Length) -> List<Span> {
+  claim lists_every_short_run(result, survey, length)
+  claim every span in result { is_too_short(span, survey, survey.has_cant(), length) }
+
   samples = survey.samples
-  gaps.runs(survey, samples.map(sample => sample.cant is not none))
-    .map(run => Span { from: samples[run.first].distance, to: samples[run.last].distance })
-    .filter(span => span.length() < length)
+  runs = gaps.runs(survey, survey.has_cant())
+  prove every run in runs { has_cant_throughout(survey, run.first, run.last) }
+  prove every run in runs {
+    every at in run.first..run.last + 1 {
+      has_cant_throughout(survey, at, run.last)
+        and (samples[run.last].distance - samples[run.first].distance < length
+          or leads_to_twist(survey, at, length))
+    }
+  }
+
+  spans =
+    runs.map(run => Span { from: samples[run.first].distance, to: samples[run.last].distance })
+  prove every k, run in runs { gaps.reaches(spans[k], survey, run.first, run.last) }
+  spans.filter(span => span.length() < length)
 }
