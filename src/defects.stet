@@ -97,26 +97,77 @@ pub spec fn is_placed_by_distance(defect: Defect, survey: Survey) -> Bool {
     and defect.span.to == survey.samples[defect.run.last].distance
 }
 
+// Whether the rule is broken at this sample and the one before it, with no rows missing between.
+pub spec fn carries_on(survey: Survey, rule: Rule, readings: [Reading?], at: Int) -> Bool {
+  1 <= at < readings.size
+    and at < survey.samples.size
+    and speed_at(rule, readings[at - 1]) is not none
+    and speed_at(rule, readings[at]) is not none
+    and not survey.skips_before(at)
+}
+
+// Whether the defect is a whole run of this rule's over-limit samples, and is rightly described.
+pub spec fn is_defect_of(defect: Defect, survey: Survey, rule: Rule, readings: [Reading?]) -> Bool {
+  run = defect.run
+  defect.check == rule.check
+    and (every at in run.first + 1..run.last + 1 { carries_on(survey, rule, readings, at) })
+    and not carries_on(survey, rule, readings, run.first)
+    and not carries_on(survey, rule, readings, run.last + 1)
+    and is_rated_by_worst(defect, rule, readings)
+    and is_placed_by_distance(defect, survey)
+}
+
+// Whether each over-limit sample is in a defect of its own check, no faster than the rule allows.
+pub spec fn has_every_defect(
+  found: [Defect],
+  survey: Survey,
+  rule: Rule,
+  readings: [Reading?],
+) -> Bool {
+  readings.size == survey.samples.size and every at, reading in readings {
+    if speed_at(rule, reading) is some(speed) {
+      any defect in found {
+        defect.check == rule.check
+          and defect.run.first <= at <= defect.run.last
+          and defect.span.covers(survey.samples[at].distance)
+          and defect.speed <= speed
+      }
+    }
+  }
+}
+
+// Whether no sample is in two defects of one check.
+pub spec fn are_distinct(found: [Defect]) -> Bool {
+  every later, b in found {
+    every earlier in 0..later {
+      a = found[earlier]
+      a.check != b.check or a.run.last < b.run.first or b.run.last < a.run.first
+    }
+  }
+}
+
 pub fn find(survey: Survey, rule: Rule, readings: [Reading?]) -> List<Defect> {
   require readings.size == survey.samples.size
 
   // A defect is a whole run of over-limit samples, with no missing data in it.
   claim result.map(defect => defect.run) == gaps.runs(survey, over_limit(rule, readings))
-  claim every defect in result { defect.check == rule.check }
-  claim every defect in result {
-    is_rated_by_worst(defect, rule, readings) and is_placed_by_distance(defect, survey)
-  }
+  claim every defect in result { is_defect_of(defect, survey, rule, readings) }
+  claim are_distinct(result)
 
   // No train is let over an over-limit reading faster than the table allows.
-  claim every at, reading in readings {
-    if speed_at(rule, reading) is some(speed) {
-      any defect in result {
-        defect.span.covers(survey.samples[at].distance) and defect.speed <= speed
-      }
+  claim has_every_defect(result, survey, rule, readings)
+
+  runs = gaps.runs(survey, over_limit(rule, readings))
+  found = runs.map(run => describe(run, survey, rule, readings))
+  prove every k, run in runs {
+    found[k].run == run and every at in run.first..run.last + 1 {
+      found[k].span.covers(survey.samples[at].distance)
+        and speed_at(rule, readings[at]) is some(speed)
+        and found[k].speed <= speed
     }
   }
 
-  gaps.runs(survey, over_limit(rule, readings)).map(run => describe(run, survey, rule, readings))
+  found
 }
 
 fn describe(run: Run, survey: Survey, rule: Rule, readings: [Reading?]) -> Defect {

@@ -30,6 +30,26 @@ pub spec fn obeys(
 }
 
 pub fn inspect(survey: Survey, rules: [Rule], nominal: Gauge) -> Findings {
+  // The defects are just those that the table calls for, each listed once.
+  claim every rule in rules {
+    defects.has_every_defect(
+      result.defects,
+      survey,
+      rule,
+      defects.readings(survey, rule.check, nominal),
+    )
+  }
+
+  claim every defect in result.defects {
+    any rule in rules {
+      defects.is_defect_of(defect, survey, rule, defects.readings(survey, rule.check, nominal))
+    }
+  }
+
+  claim if limits.has_each_check_once(rules) { defects.are_distinct(result.defects) }
+
+  // The speed limits are just those that the listed defects call for.
+  claim zones.govern(result.zones, as_zones(result.defects))
   claim every rule in rules {
     obeys(result.zones, survey, rule, defects.readings(survey, rule.check, nominal))
   }
@@ -37,20 +57,44 @@ pub fn inspect(survey: Survey, rules: [Rule], nominal: Gauge) -> Findings {
   var found = List<Defect>()
   for done, rule in rules {
     invariant every earlier in rules[..done] {
-      obeys(as_zones(found), survey, earlier, defects.readings(survey, earlier.check, nominal))
+      defects.has_every_defect(
+        found,
+        survey,
+        earlier,
+        defects.readings(survey, earlier.check, nominal),
+      )
     }
+
+    invariant every defect in found {
+      any earlier in rules[..done] {
+        defects.is_defect_of(
+          defect,
+          survey,
+          earlier,
+          defects.readings(survey, earlier.check, nominal),
+        )
+      }
+    }
+
+    invariant if limits.has_each_check_once(rules) { defects.are_distinct(found) }
 
     found.append(defects.find(survey, rule, defects.readings(survey, rule.check, nominal)))
   }
 
+  found.sort_by(defect => defect.span.from.units)
   Findings {
     zones: zones.governing(as_zones(found)),
-    defects: found.sorted_by(defect => defect.span.from.units),
+    defects: found,
     unmeasured: unmeasured(survey, rules),
   }
 }
 
 fn as_zones(found: [Defect]) -> List<Zone> {
+  claim result.size == found.size
+  claim every k, defect in found {
+    result[k].span == defect.span and result[k].speed == defect.speed
+  }
+
   found.map(defect => Zone { span: defect.span, speed: defect.speed })
 }
 

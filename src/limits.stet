@@ -44,8 +44,16 @@ pub proof fn worse_is_never_faster(rule: Rule, smaller: Inches, larger: Inches) 
   }
 }
 
+pub spec fn has_each_check_once(rules: [Rule]) -> Bool {
+  every later, rule in rules {
+    every earlier in 0..later { rules[earlier].check != rule.check }
+  }
+}
+
 // Returns a rule for each check that the table names, in the order that it first names them.
 pub fn parse(text: Str) -> List<Rule> {
+  claim if succeeds { has_each_check_once(result) }
+
   var rows = sheet.open(text, ["check", "length_ft", "over_in", "speed_mph"])
   var by_check = Map<Check, List<Limit>>()
   while rows.next() {

@@ -21,17 +21,21 @@ pub spec fn are_in_order(zones: [Zone]) -> Bool {
   every k in 1..zones.size { zones[k - 1].span.to <= zones[k].span.from }
 }
 
+// Whether each place has the lowest speed of the defects on it, and no limit if there are none.
+pub spec fn govern(zones: [Zone], defects: [Zone]) -> Bool {
+  are_in_order(zones)
+    and (every zone in zones { is_called_for(zone, defects) })
+    and every defect in defects {
+      every at: Feet {
+        if defect.span.covers(at) { is_held_to(zones, at, defect.speed) }
+      }
+    }
+}
+
 // Takes each defect's span and speed. The zones that it returns are in order, and share at most an
 // end, where the lower speed holds.
 pub fn governing(defects: [Zone]) -> List<Zone> {
-  claim are_in_order(result)
-  claim every defect in defects {
-    every at: Feet {
-      if defect.span.covers(at) { is_held_to(result, at, defect.speed) }
-    }
-  }
-
-  claim every zone in result { is_called_for(zone, defects) }
+  claim govern(result, defects)
 
   sorted = defects.sorted_by(defect => defect.span.from)
   var zones = List<Zone>()
