@@ -29,6 +29,30 @@ pub spec fn obeys(
   }
 }
 
+pub spec fn spans_without(missing: Missing, stretches: [Unmeasured]) -> [Span] {
+  stretches.filter(stretch => stretch.missing == missing).map(stretch => stretch.span)
+}
+
+// Whether each sensor's gaps are listed under its own name, and so is cant that gives no twist.
+pub spec fn lists_all_missing(stretches: [Unmeasured], survey: Survey, rules: [Rule]) -> Bool {
+  gaps.lists_every_gap(spans_without(:gauge, stretches), survey, survey.has_gauge())
+    and gaps.lists_every_gap(spans_without(:cant, stretches), survey, survey.has_cant())
+    and every rule in rules {
+      if rule.check is :twist(length) {
+        twist.lists_every_short_run(spans_without(:twist(length), stretches), survey, length)
+      }
+    }
+}
+
+// Whether the stretch really lacks what it says, from one end to the other.
+pub spec fn Unmeasured.is_true_of(self, survey: Survey) -> Bool {
+  match @missing {
+    :gauge => gaps.is_gap(@span, survey, survey.has_gauge())
+    :cant => gaps.is_gap(@span, survey, survey.has_cant())
+    :twist(length) => twist.is_too_short(@span, survey, survey.has_cant(), length)
+  }
+}
+
 pub fn inspect(survey: Survey, rules: [Rule], nominal: Gauge) -> Findings {
   // The defects are just those that the table calls for, each listed once.
   claim every rule in rules {
@@ -53,6 +77,10 @@ pub fn inspect(survey: Survey, rules: [Rule], nominal: Gauge) -> Findings {
   claim every rule in rules {
     obeys(result.zones, survey, rule, defects.readings(survey, rule.check, nominal))
   }
+
+  // The unmeasured stretches are just those that lack data.
+  claim lists_all_missing(result.unmeasured, survey, rules)
+  claim every stretch in result.unmeasured { stretch.is_true_of(survey) }
 
   var found = List<Defect>()
   for done, rule in rules {
@@ -99,19 +127,62 @@ fn as_zones(found: [Defect]) -> List<Zone> {
 }
 
 fn unmeasured(survey: Survey, rules: [Rule]) -> List<Unmeasured> {
+  claim lists_all_missing(result, survey, rules)
+  claim every stretch in result { stretch.is_true_of(survey) }
+
   without_gauge = gaps.unmeasured(survey, survey.has_gauge())
   without_cant = gaps.unmeasured(survey, survey.has_cant())
   var all = labeled(without_gauge, :gauge) + labeled(without_cant, :cant)
-  for rule in rules {
+  for done, rule in rules {
+    invariant has_all(all, without_gauge, :gauge) and has_all(all, without_cant, :cant)
+    invariant every earlier in rules[..done] {
+      if earlier.check is :twist(length) {
+        has_all(all, twist.too_short(survey, length), :twist(length))
+      }
+    }
+
+    invariant every stretch in all { stretch.is_true_of(survey) }
+
     if rule.check is :twist(length) {
       all.append(labeled(twist.too_short(survey, length), :twist(length)))
     }
   }
 
   all.sort_by(stretch => (stretch.span.from.units, stretch.span.to.units))
+  prove gaps.lists_every_gap(spans_without(:gauge, all), survey, survey.has_gauge()) by {
+    keeps_spans(all, without_gauge, :gauge)
+  }
+
+  prove gaps.lists_every_gap(spans_without(:cant, all), survey, survey.has_cant()) by {
+    keeps_spans(all, without_cant, :cant)
+  }
+
+  prove every rule in rules {
+    if rule.check is :twist(length) {
+      twist.lists_every_short_run(spans_without(:twist(length), all), survey, length)
+    }
+  } by {
+    if rule.check is :twist(length) {
+      keeps_spans(all, twist.too_short(survey, length), :twist(length))
+    }
+  }
+
   all
 }
 
+spec fn has_all(stretches: [Unmeasured], spans: [Span], missing: Missing) -> Bool {
+  every span in spans {
+    any stretch in stretches { stretch.span == span and stretch.missing == missing }
+  }
+}
+
+proof fn keeps_spans(stretches: [Unmeasured], spans: [Span], missing: Missing) {
+  require has_all(stretches, spans, missing)
+  claim every span in spans { spans_without(missing, stretches).has(span) }
+}
+
 fn labeled(spans: [Span], missing: Missing) -> List<Unmeasured> {
+  claim has_all(result, spans, missing)
+
   spans.map(span => Unmeasured { span, missing })
 }
