@@ -187,3 +187,27 @@ fn describe(run: Run, survey: Survey, rule: Rule, readings: [Reading?]) -> Defec
   speed = rule.speed_for(worst.deviation) else panic("the worst reading is over a limit")
   Defect { check: rule.check, run, span, worst, speed }
 }
+
+// Its sensor gave data for all the track that a defect covers, with any length of twist behind it.
+pub proof fn lies_on_measured_track(defect: Defect, survey: Survey, rule: Rule, nominal: Gauge) {
+  require is_defect_of(defect, survey, rule, readings(survey, rule.check, nominal))
+  claim match defect.check {
+    :wide_gauge | :narrow_gauge => gaps.is_measured(defect.span, survey, survey.has_gauge())
+    :cant | :twist(_) => gaps.is_measured(defect.span, survey, survey.has_cant())
+  }
+
+  run = defect.run
+  prove every at in run.first..run.last + 1 { is_measured_at(survey, at, rule.check) }
+  match rule.check {
+    :wide_gauge | :narrow_gauge => { prove gaps.is_unbroken(survey, survey.has_gauge(), run) }
+    :cant => { prove gaps.is_unbroken(survey, survey.has_cant(), run) }
+    :twist(length) => {
+      prove gaps.is_unbroken(survey, survey.has_cant(), run)
+      prove every first in 0..run.first {
+        if twist.has_cant_throughout(survey, first, run.first) {
+          gaps.is_unbroken(survey, survey.has_cant(), Run { first, last: run.last })
+        }
+      }
+    }
+  }
+}

@@ -142,3 +142,18 @@ pub fn unmeasured(survey: Survey, has_data: [Bool]) -> List<Span> {
 
   spans
 }
+
+// Whether all of the span is within one run of unbroken data.
+pub spec fn is_measured(span: Span, survey: Survey, has_data: [Bool]) -> Bool {
+  any run: Run {
+    is_unbroken(survey, has_data, run)
+      and run.last < survey.samples.size
+      and survey.samples[run.first].distance <= span.from
+      and span.to <= survey.samples[run.last].distance
+  }
+}
+
+pub proof fn measured_is_clear_of_gap(span: Span, gap: Span, survey: Survey, has_data: [Bool]) {
+  require is_measured(span, survey, has_data) and is_gap(gap, survey, has_data)
+  claim span.is_clear_of(gap)
+}

@@ -1,7 +1,7 @@
 // Applies the whole table to a survey. Everything here is in distance traveled.
 import ./defects { Defect }
 import ./gaps
-import ./limits { Rule }
+import ./limits { Check, Rule }
 import ./survey { Survey }
 import ./twist
 import ./units { Gauge, Length, Span }
@@ -53,6 +53,15 @@ pub spec fn Unmeasured.is_true_of(self, survey: Survey) -> Bool {
   }
 }
 
+// Whether this check needs the data that is missing.
+pub spec fn Missing.affects(self, check: Check) -> Bool {
+  match self {
+    :gauge => check is :wide_gauge | :narrow_gauge
+    :cant => check is :cant | :twist(_)
+    :twist(length) => check is :twist(checked) and checked == length
+  }
+}
+
 pub fn inspect(survey: Survey, rules: [Rule], nominal: Gauge) -> Findings {
   // The defects are just those that the table calls for, each listed once.
   claim every rule in rules {
@@ -82,6 +91,13 @@ pub fn inspect(survey: Survey, rules: [Rule], nominal: Gauge) -> Findings {
   claim lists_all_missing(result.unmeasured, survey, rules)
   claim every stretch in result.unmeasured { stretch.is_true_of(survey) }
 
+  // No defect reaches into track that is listed as unmeasured for it.
+  claim every defect in result.defects {
+    every stretch in result.unmeasured {
+      if stretch.missing.affects(defect.check) { defect.span.is_clear_of(stretch.span) }
+    }
+  }
+
   var found = List<Defect>()
   for done, rule in rules {
     invariant every earlier in rules[..done] {
@@ -110,10 +126,45 @@ pub fn inspect(survey: Survey, rules: [Rule], nominal: Gauge) -> Findings {
   }
 
   found.sort_by(defect => defect.span.from.units)
-  Findings {
-    zones: zones.governing(as_zones(found)),
-    defects: found,
-    unmeasured: unmeasured(survey, rules),
+  stretches = unmeasured(survey, rules)
+  prove every defect in found {
+    every rule in rules {
+      every stretch in stretches {
+        if defects.is_defect_of(defect, survey, rule, defects.readings(survey, rule.check, nominal))
+            and stretch.missing.affects(defect.check) {
+          defect.span.is_clear_of(stretch.span)
+        }
+      }
+    }
+  } by {
+    stays_clear(defect, stretch, survey, rule, nominal)
+  }
+
+  Findings { zones: zones.governing(as_zones(found)), defects: found, unmeasured: stretches }
+}
+
+proof fn stays_clear(
+  defect: Defect,
+  stretch: Unmeasured,
+  survey: Survey,
+  rule: Rule,
+  nominal: Gauge,
+) {
+  require defects.is_defect_of(defect, survey, rule, defects.readings(survey, rule.check, nominal))
+  require stretch.is_true_of(survey) and stretch.missing.affects(defect.check)
+  claim defect.span.is_clear_of(stretch.span)
+
+  defects.lies_on_measured_track(defect, survey, rule, nominal)
+  match stretch.missing {
+    :gauge => gaps.measured_is_clear_of_gap(defect.span, stretch.span, survey, survey.has_gauge())
+    :cant => gaps.measured_is_clear_of_gap(defect.span, stretch.span, survey, survey.has_cant())
+    :twist(length) => twist.measured_is_clear_of_short_run(
+      defect.span,
+      stretch.span,
+      survey,
+      survey.has_cant(),
+      length,
+    )
   }
 }
 

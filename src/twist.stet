@@ -174,3 +174,15 @@ pub fn too_short(survey: Survey, length: Length) -> List<Span> {
   prove every k, run in runs { gaps.reaches(spans[k], survey, run.first, run.last) }
   spans.filter(span => span.length() < length)
 }
+
+pub proof fn measured_is_clear_of_short_run(
+  span: Span,
+  short: Span,
+  survey: Survey,
+  has_cant: [Bool],
+  length: Length,
+) {
+  require gaps.is_measured(span, survey, has_cant) and span.to - span.from >= length
+  require is_too_short(short, survey, has_cant, length)
+  claim span.is_clear_of(short)
+}

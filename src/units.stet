@@ -17,6 +17,9 @@ pub data Span { from: Distance, to: Distance } where from <= to
 pub fn Span.length(self) -> Feet { @to - @from }
 pub spec fn Span.covers(self, at: Feet) -> Bool { @from <= at <= @to }
 
+// Whether they share no more than an end, which is a reading in the case of an unmeasured stretch.
+pub spec fn Span.is_clear_of(self, other: Span) -> Bool { @to <= other.from or other.to <= @from }
+
 pub fn feet_text(feet: Feet) -> Text { feet.text().without_trailing_zeros() }
 pub fn inches_text(inches: Inches) -> Text { inches.text().without_trailing_zeros() }
 
