@@ -44,6 +44,10 @@ pub type Line { pub readonly sections: List<Section> }
 
 pub fn Line.end(self) -> Feet { @sections[@sections.size - 1].end() }
 
+pub proof fn sections_are_on_line(line: Line) {
+  claim every section in line.sections { 0 <= section.start and section.end() <= line.end() }
+}
+
 // Which way the mileposts go as the car travels.
 pub type Direction = up | down
 

@@ -5,13 +5,57 @@ import ./units { Distance, Feet, Span, feet_text }
 // Where the first sample was taken, and which way the car went from there.
 pub data Start { milepost: Milepost, section: Text?, direction: Direction }
 
+spec fn Start.could_be_on(self, section: Section) -> Bool {
+  is_named(section, @section) and section.from <= @milepost <= section.to
+}
+
+// Whether the start can mean this position on the line, and no other.
+pub spec fn Start.is_only_at(self, line: Line, position: Feet) -> Bool {
+  (any section in line.sections { @could_be_on(section) }) and every section in line.sections {
+    if @could_be_on(section) {
+      position.units == section.start.units + (@milepost.units - section.from.units) * 528
+    }
+  }
+}
+
+// Whether the car stays on the line for this far from its origin.
+pub spec fn fits(line: Line, origin: Feet, direction: Direction, length: Feet) -> Bool {
+  if direction is :up { origin + length <= line.end() } else { length <= origin }
+}
+
 // Why the survey can't be laid on the line, in words for the user.
 pub data Misfit { message: Text }
 
 // `origin` is the first sample's position on the line.
 pub type Route { line: Line, origin: Feet, pub readonly direction: Direction, traveled: Span }
+  claim 0 <= @origin <= @line.end()
+    and fits(@line, @origin, @direction, @traveled.to - @traveled.from)
+
+// Where on the line the car was when its odometer read this distance.
+pub spec fn Route.position_at(self, distance: Feet) -> Feet {
+  match @direction {
+    :up => @origin + distance - @traveled.from
+    :down => @origin - distance + @traveled.from
+  }
+}
 
 pub fn Route.new(take line: Line, start: Start, traveled: Span) -> Route {
+  // The first sample is put where the start says, and only if that can mean just one place.
+  claim if succeeds {
+    start.is_only_at(old line, result.position_at(traveled.from))
+      and result.line == old line
+      and result.direction == start.direction
+      and result.traveled == traveled
+  }
+
+  // No such start is refused, unless the survey would run off the line.
+  claim every position: Feet {
+    if start.is_only_at(old line, position)
+        and fits(old line, position, start.direction, traveled.to - traveled.from) {
+      succeeds
+    }
+  }
+
   origin = position_of(line, start)
   room = if start.direction is :up { line.end() - origin } else { origin }
   if traveled.length() > room {
@@ -27,18 +71,37 @@ pub fn Route.new(take line: Line, start: Start, traveled: Span) -> Route {
 
 // It never guesses which of two repeated mileposts is meant.
 fn position_of(line: Line, start: Start) -> Feet {
+  claim if succeeds { start.is_only_at(line, result) }
+  claim if succeeds { 0 <= result <= line.end() }
+  claim every position: Feet {
+    if start.is_only_at(line, position) { succeeds }
+  }
+
   named = line.sections.filter(section => is_named(section, start.section))
+  prove every section in line.sections { is_named(section, start.section) == named.has(section) }
+  prove every section in named { line.sections.has(section) }
   if start.section is some(name) and named.is_empty() {
     fail Misfit { message: "the line has no section named \"{name}\"" }
   }
 
   holders = named.filter(section => section.from <= start.milepost <= section.to)
+  prove every section in holders {
+    line.sections.has(section) and is_named(section, start.section)
+  }
+
+  prove every section in line.sections {
+    if is_named(section, start.section) and section.from <= start.milepost <= section.to {
+      holders.has(section)
+    }
+  }
+
   first = holders.first() else fail Misfit {
     message: "milepost {start.milepost} is not on {start.section else "the line"}",
   }
 
   // Sections that meet with no jump both have that milepost, but it is one place.
   position = first.position_of(start.milepost)
+  proof mileposts.sections_are_on_line(line)
   if holders.any(section => section.position_of(start.milepost) != position) {
     names = holders.map(section => section.name).join(", ")
     fail Misfit { message: "milepost {start.milepost} repeats: give --section as one of {names}" }
@@ -54,9 +117,16 @@ fn is_named(section: Section, name: Text?) -> Bool {
 
 pub fn Route.place(self, distance: Distance) -> Place {
   require @traveled.from <= distance <= @traveled.to
+  claim any section in @line.sections { section.has_near(result, @position_at(distance)) }
 
   gone = distance - @traveled.from
   @line.place_at(if @direction is :up { @origin + gone } else { @origin - gone }, @direction)
+}
+
+// However the numbers repeat, the report never names two places alike if they are a foot apart.
+pub proof fn places_are_unambiguous(route: Route, a: Distance, b: Distance) {
+  require route.traveled.covers(a) and route.traveled.covers(b)
+  claim if route.place(a) == route.place(b) { -1 < a - b < 1 }
 }
 
 // A place where the car leaves one section for the next, and the mileposts don't carry on.

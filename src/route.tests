@@ -46,6 +46,13 @@ test "a start at a repeated milepost needs its section" {
   expect route(21, none, :up, 1).place(100).text() == "21.0000 Yard"
 }
 
+test "a start right at a jump can be given on either side of it" {
+  direction = each(Direction.all)
+  entered = if direction is :up { "10.5000 Bypass" } else { "11.0000 West" }
+  expect route(11, "West", direction, 1).place(100).text() == entered
+  expect route(10.5, "Bypass", direction, 1).place(100).text() == entered
+}
+
 test "a section can be named as it looks in the report" {
   line = mileposts.parse("section,from_mp,to_mp\nWest,0,1\nOld\u{a0}Main\u{200b},0,1")
   start = Start { milepost: 0.5, section: "Old Main", direction: :up }
