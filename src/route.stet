@@ -129,11 +129,55 @@ pub proof fn places_are_unambiguous(route: Route, a: Distance, b: Distance) {
   claim if route.place(a) == route.place(b) { -1 < a - b < 1 }
 }
 
+// Within a section, the mileposts go the way that the car was said to, at 5,280 ft to the mile.
+pub proof fn mileposts_follow_the_car(route: Route, a: Distance, b: Distance) {
+  require route.traveled.covers(a) and route.traveled.covers(b)
+
+  spec rise = (route.place(b).milepost.units - route.place(a).milepost.units) * 528
+  spec gone = if route.direction is :up { rise } else { -rise }
+  claim if route.place(a).section == route.place(b).section { -528 <= gone - (b - a).units <= 528 }
+}
+
 // A place where the car leaves one section for the next, and the mileposts don't carry on.
 pub data Jump { distance: Feet, leaves: Place, enters: Place, repeats: Bool }
 
+// Whether the jump is where `back` meets `ahead`, and has their mileposts in the car's order.
+pub spec fn Route.meets_at(self, jump: Jump, back: Section, ahead: Section) -> Bool {
+  (low, high) = if @direction is :up {
+    (jump.leaves, jump.enters)
+  } else {
+    (jump.enters, jump.leaves)
+  }
+
+  @position_at(jump.distance) == ahead.start
+    and low.section == back.name
+    and low.milepost == back.to
+    and high.section == ahead.name
+    and high.milepost == ahead.from
+}
+
+// Whether the car passed this position on the line.
+pub spec fn Route.passes(self, position: Feet) -> Bool {
+  first = @position_at(@traveled.from)
+  last = @position_at(@traveled.to)
+  first <= position <= last or last <= position <= first
+}
+
 // The jumps that the car passed, in the order that it met them.
 pub fn Route.jumps(self) -> List<Jump> {
+  spec sections = @line.sections
+  claim every k in 1..sections.size {
+    if sections[k - 1].to != sections[k].from and @passes(sections[k].start) {
+      any jump in result { @meets_at(jump, sections[k - 1], sections[k]) }
+    }
+  }
+
+  claim every jump in result {
+    @traveled.covers(jump.distance)
+      and jump.leaves.milepost != jump.enters.milepost
+      and any k in 1..sections.size { @meets_at(jump, sections[k - 1], sections[k]) }
+  }
+
   var jumps = List<Jump>()
   for k in 1..@line.sections.size {
     back = @line.sections[k - 1]
