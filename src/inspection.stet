@@ -2,9 +2,9 @@
 import ./defects { Defect }
 import ./gaps
 import ./limits { Check, Rule }
-import ./survey { Survey }
+import ./survey { Sample, Survey }
 import ./twist
-import ./units { Gauge, Length, Span }
+import ./units { Feet, Gauge, Inches, Length, Span }
 import ./zones { Zone }
 
 // Twist is missing wherever cant is. It is only named where cant was measured too briefly.
@@ -25,6 +25,56 @@ pub spec fn obeys(
   readings.size == survey.samples.size and every at, reading in readings {
     if defects.speed_at(rule, reading) is some(speed) {
       zones.is_held_to(limited, survey.samples[at].distance, speed)
+    }
+  }
+}
+
+// Whether the sample's gauge or cant is out by more than this much.
+spec fn is_out_by(over: Inches, sample: Sample, check: Check, nominal: Gauge) -> Bool {
+  match check {
+    :wide_gauge => sample.gauge is some(gauge) and gauge > nominal + over
+    :narrow_gauge => sample.gauge is some(gauge) and gauge < nominal - over
+    :cant => sample.cant is some(cant) and (cant > over or cant < -over)
+    :twist(_) => false
+  }
+}
+
+// Whether two samples are a twist's length apart, and their cant differs by more than this much.
+spec fn is_twisted_by(over: Inches, near: Sample, far: Sample, check: Check) -> Bool {
+  check is :twist(length)
+    and far.distance - near.distance == length
+    and near.cant is some(a)
+    and far.cant is some(b)
+    and (a - b > over or b - a > over)
+}
+
+// Whether no train is let over bad track faster than any of the rule's rows allows. It is stated in
+// the files' own numbers, so that it shares no mistake with the code that makes readings of them.
+pub spec fn slows_bad_track(limited: [Zone], survey: Survey, rule: Rule, nominal: Gauge) -> Bool {
+  every limit in rule.limits {
+    every sample in survey.samples {
+      if is_out_by(limit.over, sample, rule.check, nominal) {
+        zones.is_held_to(limited, sample.distance, limit.speed)
+      }
+    }
+  }
+}
+
+// The same for twist, on all the track between two samples that are its length apart.
+pub spec fn slows_twisted_track(limited: [Zone], survey: Survey, rule: Rule) -> Bool {
+  every limit in rule.limits {
+    every last, far in survey.samples {
+      every first in 0..last {
+        near = survey.samples[first]
+        if is_twisted_by(limit.over, near, far, rule.check)
+            and twist.has_cant_throughout(survey, first, last) {
+          every place: Feet {
+            if near.distance <= place <= far.distance {
+              zones.is_held_to(limited, place, limit.speed)
+            }
+          }
+        }
+      }
     }
   }
 }
@@ -87,6 +137,9 @@ pub fn inspect(survey: Survey, rules: [Rule], nominal: Gauge) -> Findings {
     obeys(result.zones, survey, rule, defects.readings(survey, rule.check, nominal))
   }
 
+  claim every rule in rules { slows_bad_track(result.zones, survey, rule, nominal) }
+  claim every rule in rules { slows_twisted_track(result.zones, survey, rule) }
+
   // The unmeasured stretches are just those that lack data.
   claim lists_all_missing(result.unmeasured, survey, rules)
   claim every stretch in result.unmeasured { stretch.is_true_of(survey) }
@@ -140,7 +193,75 @@ pub fn inspect(survey: Survey, rules: [Rule], nominal: Gauge) -> Findings {
     stays_clear(defect, stretch, survey, rule, nominal)
   }
 
-  Findings { zones: zones.governing(as_zones(found)), defects: found, unmeasured: stretches }
+  limited = zones.governing(as_zones(found))
+  prove every defect in found { defects.is_placed_by_distance(defect, survey) }
+  prove every defect in found {
+    every place: Feet {
+      if defect.span.covers(place) { zones.is_held_to(limited, place, defect.speed) }
+    }
+  }
+
+  prove every rule in rules {
+    slows_bad_track(limited, survey, rule, nominal) and slows_twisted_track(limited, survey, rule)
+  } by {
+    bad_track_is_slowed(found, limited, survey, rule, nominal)
+  }
+
+  Findings { zones: limited, defects: found, unmeasured: stretches }
+}
+
+proof fn bad_track_is_slowed(
+  found: [Defect],
+  limited: [Zone],
+  survey: Survey,
+  rule: Rule,
+  nominal: Gauge,
+) {
+  require defects.has_every_defect(
+    found,
+    survey,
+    rule,
+    defects.readings(survey, rule.check, nominal),
+  )
+  require every defect in found { defects.is_placed_by_distance(defect, survey) }
+  require every defect in found {
+    every place: Feet {
+      if defect.span.covers(place) { zones.is_held_to(limited, place, defect.speed) }
+    }
+  }
+
+  claim slows_bad_track(limited, survey, rule, nominal)
+  claim slows_twisted_track(limited, survey, rule)
+
+  readings = defects.readings(survey, rule.check, nominal)
+  prove every limit in rule.limits {
+    every at, sample in survey.samples {
+      if is_out_by(limit.over, sample, rule.check, nominal) {
+        defects.speed_at(rule, readings[at]) is some(speed) and speed <= limit.speed
+      }
+    }
+  }
+
+  prove every limit in rule.limits {
+    every last, far in survey.samples {
+      every first in 0..last {
+        if is_twisted_by(limit.over, survey.samples[first], far, rule.check)
+            and twist.has_cant_throughout(survey, first, last) {
+          any defect in found {
+            defect.span.from <= survey.samples[first].distance
+              and far.distance <= defect.span.to
+              and defect.speed <= limit.speed
+          }
+        }
+      }
+    }
+  } by {
+    prove readings[last] is not none
+    if rule.check is :twist(length) and readings[last] is some(reading) {
+      twist.is_exact_between_samples(reading.value, survey, first, last, length)
+      prove defects.speed_at(rule, readings[last]) is some(speed) and speed <= limit.speed
+    }
+  }
 }
 
 proof fn stays_clear(
