@@ -151,6 +151,14 @@ pub fn inspect(survey: Survey, rules: [Rule], nominal: Gauge) -> Findings {
     }
   }
 
+  // The report can give each of these a milepost, and a crew finds the worst reading in its defect.
+  claim every defect in result.defects {
+    survey.includes(defect.span) and defect.span.covers(defect.worst.at)
+  }
+
+  claim every zone in result.zones { survey.includes(zone.span) }
+  claim every stretch in result.unmeasured { survey.includes(stretch.span) }
+
   var found = List<Defect>()
   for done, rule in rules {
     invariant every earlier in rules[..done] {
@@ -193,7 +201,23 @@ pub fn inspect(survey: Survey, rules: [Rule], nominal: Gauge) -> Findings {
     stays_clear(defect, stretch, survey, rule, nominal)
   }
 
+  prove every defect in found {
+    every rule in rules {
+      if defects.is_defect_of(defect, survey, rule, defects.readings(survey, rule.check, nominal)) {
+        survey.includes(defect.span) and defect.span.covers(defect.worst.at)
+      }
+    }
+  } by {
+    defects.lies_on_measured_track(defect, survey, rule, nominal)
+  }
+
   limited = zones.governing(as_zones(found))
+  prove every zone in limited {
+    zone.span.covers(zone.span.from)
+      and zone.span.covers(zone.span.to)
+      and survey.includes(zone.span)
+  }
+
   prove every defect in found { defects.is_placed_by_distance(defect, survey) }
   prove every defect in found {
     every place: Feet {

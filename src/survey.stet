@@ -1,6 +1,6 @@
 // One run of the measuring car.
 import ./sheet { Problem, Sheet }
-import ./units { Cant, Distance, Feet, Gauge, Inches, Length, feet_text }
+import ./units { Cant, Distance, Feet, Gauge, Inches, Length, Span, feet_text }
 
 // A reading is none where its sensor gave no data.
 pub data Sample { distance: Distance, gauge: Gauge?, cant: Cant? }
@@ -14,6 +14,10 @@ pub type Survey { pub readonly samples: List<Sample>, pub readonly spacing: Leng
 
 pub fn Survey.start(self) -> Distance { @samples[0].distance }
 pub fn Survey.end(self) -> Distance { @samples[@samples.size - 1].distance }
+
+pub spec fn Survey.includes(self, span: Span) -> Bool {
+  @start() <= span.from and span.to <= @end()
+}
 
 // Which samples each sensor read.
 pub fn Survey.has_gauge(self) -> List<Bool> {
