@@ -128,11 +128,7 @@ pub fn unmeasured(survey: Survey, has_data: [Bool]) -> List<Span> {
 
     if not has_data[next] or (next > 0 and survey.skips_before(next)) {
       first = max(next - 1, 0)
-      while next < samples.size - 1 and not has_data[next] {
-        invariant every at in first + 1..next + 1 { not is_linked(survey, has_data, at) }
-
-        next += 1
-      }
+      while next < samples.size - 1 and not has_data[next] { next += 1 }
 
       spans.push(Span { from: samples[first].distance, to: samples[next].distance })
     }

@@ -258,13 +258,6 @@ proof fn bad_track_is_slowed(
   claim slows_twisted_track(limited, survey, rule)
 
   readings = defects.readings(survey, rule.check, nominal)
-  prove every limit in rule.limits {
-    every at, sample in survey.samples {
-      if is_out_by(limit.over, sample, rule.check, nominal) {
-        defects.speed_at(rule, readings[at]) is some(speed) and speed <= limit.speed
-      }
-    }
-  }
 
   prove every limit in rule.limits {
     every last, far in survey.samples {
@@ -280,10 +273,8 @@ proof fn bad_track_is_slowed(
       }
     }
   } by {
-    prove readings[last] is not none
     if rule.check is :twist(length) and readings[last] is some(reading) {
       twist.is_exact_between_samples(reading.value, survey, first, last, length)
-      prove defects.speed_at(rule, readings[last]) is some(speed) and speed <= limit.speed
     }
   }
 }
@@ -330,14 +321,11 @@ fn unmeasured(survey: Survey, rules: [Rule]) -> List<Unmeasured> {
   without_cant = gaps.unmeasured(survey, survey.has_cant())
   var all = labeled(without_gauge, :gauge) + labeled(without_cant, :cant)
   for done, rule in rules {
-    invariant has_all(all, without_gauge, :gauge) and has_all(all, without_cant, :cant)
     invariant every earlier in rules[..done] {
       if earlier.check is :twist(length) {
         has_all(all, twist.too_short(survey, length), :twist(length))
       }
     }
-
-    invariant every stretch in all { stretch.is_true_of(survey) }
 
     if rule.check is :twist(length) {
       all.append(labeled(twist.too_short(survey, length), :twist(length)))

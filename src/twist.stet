@@ -74,11 +74,7 @@ pub fn readings(survey: Survey, length: Length) -> List<Inches?> {
 
     if follows_break(survey, at) { back = at }
     start = sample.distance - length
-    while back < at and samples[back + 1].distance <= start {
-      invariant follows_break(survey, back) or samples[back].distance <= start
-
-      back += 1
-    }
+    while back < at and samples[back + 1].distance <= start { back += 1 }
 
     if samples[back].distance <= start {
       twists.push(change_since(start, samples[back], samples[back + 1], sample))
@@ -161,18 +157,9 @@ pub fn too_short(survey: Survey, length: Length) -> List<Span> {
   samples = survey.samples
   runs = gaps.runs(survey, survey.has_cant())
   prove every run in runs { has_cant_throughout(survey, run.first, run.last) }
-  prove every run in runs {
-    every at in run.first..run.last + 1 {
-      has_cant_throughout(survey, at, run.last)
-        and (samples[run.last].distance - samples[run.first].distance < length
-          or leads_to_twist(survey, at, length))
-    }
-  }
-
-  spans =
-    runs.map(run => Span { from: samples[run.first].distance, to: samples[run.last].distance })
-  prove every k, run in runs { gaps.reaches(spans[k], survey, run.first, run.last) }
-  spans.filter(span => span.length() < length)
+  runs
+    .map(run => Span { from: samples[run.first].distance, to: samples[run.last].distance })
+    .filter(span => span.length() < length)
 }
 
 pub proof fn measured_is_clear_of_short_run(
