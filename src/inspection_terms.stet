@@ -1,0 +1,135 @@
+// The terms in which `inspect` says what it returns.
+part of inspection
+
+pub spec fn lists_all_defects(
+  found: [Defect],
+  survey: Survey,
+  rules: [Rule],
+  nominal: Gauge,
+) -> Bool {
+  every rule in rules {
+    defects.readings(survey, rule.check, nominal) returns _
+      and defects.has_every_defect(
+        found,
+        survey,
+        rule,
+        defects.readings(survey, rule.check, nominal),
+      )
+  }
+}
+
+pub spec fn lists_only_defects(
+  found: [Defect],
+  survey: Survey,
+  rules: [Rule],
+  nominal: Gauge,
+) -> Bool {
+  every defect in found {
+    any rule in rules {
+      defects.readings(survey, rule.check, nominal) returns _
+        and defects.is_defect_of(
+          defect,
+          survey,
+          rule,
+          defects.readings(survey, rule.check, nominal),
+        )
+    }
+  }
+}
+
+// Whether the zones hold trains to the speed that the rule allows at each over-limit sample.
+pub spec fn obeys(
+  limited: [Zone],
+  survey: Survey,
+  rule: Rule,
+  readings: [defects.Reading?],
+) -> Bool {
+  readings.size == survey.samples.size and every at, reading in readings {
+    if defects.speed_at(rule, reading) is some(speed) {
+      zones.is_held_to(limited, survey.samples[at].distance, speed)
+    }
+  }
+}
+
+// Whether the sample's gauge or cant is out by more than this much.
+spec fn is_out_by(over: Inches, sample: Sample, check: Check, nominal: Gauge) -> Bool {
+  match check {
+    :wide_gauge => sample.gauge is some(gauge) and gauge > nominal + over
+    :narrow_gauge => sample.gauge is some(gauge) and gauge < nominal - over
+    :cant => sample.cant is some(cant) and (cant > over or cant < -over)
+    :twist(_) => false
+  }
+}
+
+// Whether two samples are a twist's length apart, and their cant differs by more than this much.
+spec fn is_twisted_by(over: Inches, near: Sample, far: Sample, check: Check) -> Bool {
+  check is :twist(length)
+    and far.distance - near.distance == length
+    and near.cant is some(a)
+    and far.cant is some(b)
+    and (a - b > over or b - a > over)
+}
+
+// Whether no train is let over bad track faster than any of the rule's rows allows. It is stated in
+// the files' own numbers, so that it shares no mistake with the code that makes readings of them.
+pub spec fn slows_bad_track(limited: [Zone], survey: Survey, rule: Rule, nominal: Gauge) -> Bool {
+  every limit in rule.limits {
+    every sample in survey.samples {
+      if is_out_by(limit.over, sample, rule.check, nominal) {
+        zones.is_held_to(limited, sample.distance, limit.speed)
+      }
+    }
+  }
+}
+
+// The same for twist, on all the track between two samples that are its length apart.
+pub spec fn slows_twisted_track(limited: [Zone], survey: Survey, rule: Rule) -> Bool {
+  every limit in rule.limits {
+    every last, far in survey.samples {
+      every first in 0..last {
+        near = survey.samples[first]
+        if is_twisted_by(limit.over, near, far, rule.check)
+            and twist.has_cant_throughout(survey, first, last) {
+          every place: Feet {
+            if near.distance <= place <= far.distance {
+              zones.is_held_to(limited, place, limit.speed)
+            }
+          }
+        }
+      }
+    }
+  }
+}
+
+pub spec fn spans_without(missing: Missing, stretches: [Unmeasured]) -> [Span] {
+  stretches.filter(stretch => stretch.missing == missing).map(stretch => stretch.span)
+}
+
+// Whether each sensor's gaps are listed under its own name, and so is cant that gives no twist.
+pub spec fn lists_all_missing(stretches: [Unmeasured], survey: Survey, rules: [Rule]) -> Bool {
+  gaps.lists_every_gap(spans_without(:gauge, stretches), survey, survey.has_gauge())
+    and gaps.lists_every_gap(spans_without(:cant, stretches), survey, survey.has_cant())
+    and every rule in rules {
+      if rule.check is :twist(length) {
+        twist.lists_every_short_run(spans_without(:twist(length), stretches), survey, length)
+      }
+    }
+}
+
+// Whether the stretch really lacks what it says, from one end to the other.
+pub spec fn Unmeasured.is_true_of(self, survey: Survey) -> Bool {
+  match @missing {
+    :gauge => gaps.is_gap(@span, survey, survey.has_gauge())
+    :cant => gaps.is_gap(@span, survey, survey.has_cant())
+    :twist(length) => twist.is_too_short(@span, survey, survey.has_cant(), length)
+  }
+}
+
+// Whether this check needs the data that is missing.
+pub spec fn Missing.affects(self, check: Check) -> Bool {
+  match self {
+    :gauge => check is :wide_gauge | :narrow_gauge
+    :cant => check is :cant | :twist(_)
+    :twist(length) => check is :twist(checked) and checked == length
+  }
+}
