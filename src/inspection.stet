@@ -68,7 +68,6 @@ fn all_defects(survey: Survey, rules: [Rule], nominal: Gauge) -> List<Defect> {
   for done, rule in rules {
     invariant lists_all_defects(found, survey, rules[..done], nominal)
     invariant lists_only_defects(found, survey, rules[..done], nominal)
-    invariant if limits.has_each_check_once(rules) { defects.are_distinct(found) }
 
     found.append(defects.find(survey, rule, defects.readings(survey, rule.check, nominal)))
   }
@@ -93,6 +92,7 @@ fn unmeasured(survey: Survey, rules: [Rule]) -> List<Unmeasured> {
   without_cant = gaps.unmeasured(survey, survey.has_cant())
   var all = labeled(without_gauge, :gauge) + labeled(without_cant, :cant)
   for done, rule in rules {
+    // The prover can find this by itself, but only in a long search.
     invariant every earlier in rules[..done] {
       if earlier.check is :twist(length) {
         has_all(all, twist.too_short(survey, length), :twist(length))

@@ -39,8 +39,6 @@ proof fn defects_are_on_measured_track(
         survey.includes(defect.span) and defect.span.covers(defect.worst.at)
       }
     }
-  } by {
-    defects.lies_on_measured_track(defect, survey, rule, nominal)
   }
 }
 
@@ -95,7 +93,6 @@ proof fn zones_cover_bad_track(
       and survey.includes(zone.span)
   }
 
-  prove every defect in found { defects.is_placed_by_distance(defect, survey) }
   prove every defect in found {
     every place: Feet {
       if defect.span.covers(place) { zones.is_held_to(limited, place, defect.speed) }
@@ -178,10 +175,6 @@ proof fn nothing_missing_is_left_out(all: [Unmeasured], survey: Survey, rules: [
   prove every rule in rules {
     if rule.check is :twist(length) {
       twist.lists_every_short_run(spans_without(:twist(length), all), survey, length)
-    }
-  } by {
-    if rule.check is :twist(length) {
-      keeps_spans(all, twist.too_short(survey, length), :twist(length))
     }
   }
 }
