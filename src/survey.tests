@@ -12,6 +12,22 @@ test "columns are found by name, however a spreadsheet saved them" {
   expect survey.samples == [Sample { distance: 10, gauge: 56.5, cant: -1.0625 }]
 }
 
+test "a column that is there twice is refused, since either could be meant" {
+  expect parse("distance_ft,gauge_in,cant_in,Gauge_in\n0,56,0,59", 1) fails Problem { line: 1, .. }
+}
+
+// The model's readings are whole inches near the nominal gauge. These have every decimal place.
+test "any samples are read back just as they were written" (first: Sample, others: List<Sample>) {
+  var samples = ([first] + others).sorted_by(sample => sample.distance.units)
+  samples.dedup_by(sample => sample.distance)
+  rows = samples.map(sample => "{sample.distance},{cell(sample.gauge)},{cell(sample.cant)}")
+  expect with_header(rows.join("\n")).samples == samples
+}
+
+fn cell(reading: Inches?) -> Text {
+  if reading is some(inches) { "{inches}" } else { "" }
+}
+
 test "each sensor can be without data on its own" {
   no_data = each("", " ", "NA", "nan", "NaN")
   expect with_header("0,{no_data},0\n1,57,{no_data}").samples

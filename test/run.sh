@@ -3,6 +3,18 @@
 set -e
 
 example=$(dirname "$0")/../example
-"$PROGRAM" "$example/survey.csv" --limits "$example/limits.csv" \
-  --mileposts "$example/mileposts.csv" --start 12.45 --section West --direction up --spacing 10 > out
+report() {
+  "$PROGRAM" "$example/survey.csv" --limits "$example/limits.csv" \
+    --mileposts "$example/mileposts.csv" --start 12.45 --section West --direction up --spacing 10
+}
+
+report > out
 diff "$example/report.txt" out
+
+# A report that couldn't be written mustn't pass for one that found nothing.
+if [ -w /dev/full ]; then
+  status=0
+  report > /dev/full 2> errors || status=$?
+  [ "$status" = 3 ]
+  grep -q '^trackcheck: the report is incomplete' errors
+fi
