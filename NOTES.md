@@ -1,6 +1,7 @@
 # Notes
 
 ## Open questions
+- **Should twist also be taken over lengths that end between two samples?** Here each length ends at a sample. So if it isn't a whole number of steps, the largest twist can be missed, most of all at the start of the survey or just after a gap. With samples 10 ft apart, a 3 in cant on the first sample alone gives a 31 ft twist of 0.3 in, and the same track run the other way gives 3 in. Looking both ways would find it, but would change which samples a twist defect has, and where it starts.
 - **Is cant measured from level?** The samples carry no design cant, so the deviation is the size of the cant itself, on either rail. A table for curved track has to allow for its superelevation.
 - **Is twist taken between the two ends of its length?** It is here, as SPEC.md words it. Some rules (such as "warp") take the largest difference between any two points within the length, which can be more.
 - **How much track does a twist defect cover?** Here, all the track that its readings were taken over, so it starts one twist length before its first over-limit sample. Otherwise the speed limit could miss the track that is twisted.
@@ -24,6 +25,7 @@
 - Speed limits that touch are joined if their speeds are equal. Where two meet, the lower holds at the shared point.
 - An unmeasured stretch reaches from the last reading before it to the first one after it, or to an end of the survey. A sensor's gaps are listed even if the table has no limits for it.
 - A place right at a milepost jump is named on the section that the car is entering.
+- A jump is called a repeat if the two sections that meet there have mileposts in common. Sections further apart aren't compared.
 - A mile is 5,280 ft of travel from `--start`. The odometer isn't corrected for drift, and a long or short mile needs a new section.
 - A survey that runs off an end of the line is refused.
 - A table is refused if it lists a deviation twice for a check, or gives a larger one a higher speed.
