@@ -73,14 +73,36 @@ All three are CSV with a header, as in example/. Other columns are ignored. Feet
 **The mileposts** have `section`, `from_mp` and `to_mp`. List the line's sections in their order along the track, each with its own name and with rising mileposts. Start a new one wherever the numbers jump or repeat. In the example, West's 12.5 is the same spot as Bypass's 12.45. A line that was never rerouted has one row.
 
 ## How sure it is
-Proved, for any run that finishes:
-- Each over-limit reading lies in a defect, and in a speed limit, no faster than the table allows for it. A larger deviation never gets a higher speed.
-- A defect is a whole run of over-limit samples, with no missing reading or row inside it. Its worst reading sets its speed, and its ends come from distance traveled alone.
-- Twist is computed just where the cant is unbroken for its whole length.
-- Given which samples a sensor read, its unmeasured stretches cover all the track that it missed, and no other.
-- The speed limits are in order and don't overlap, and each place gets the lowest speed of the defects on it.
-- Two places on the line that are a foot or more apart never get the same milepost and section.
+The proofs start from the samples, limits and sections once they have been read, and end at the lists that the report prints. They cover any run that finishes.
 
-Only tested: reading the files, the values of deviations and twist, passing each sensor's data to those rules, listing cant that is too short for twist, laying the survey on the line, and printing the report. Besides examples, the report's defects, speed limits and unmeasured stretches are compared with a slow model on generated surveys.
+**Proved of the readings:**
+- No gauge or cant is lost or changed, and each gets the deviation in the table above.
+- Twist is computed at just the samples where the cant is unbroken for its whole length behind them. It is the change in cant over that length, rounded up to 0.0001 in. A length that ends between two samples isn't looked at, which can miss a twist (see NOTES.md).
+- A step of twice `--spacing` or more is missing data, and one of `--spacing` or less isn't. That the line between them is at 1.5 times is only tested.
+
+**Proved of the defects and speed limits:**
+- Each over-limit reading is in just one defect of its check. It lies in a speed limit too, and neither is faster than the table allows for it. A larger deviation never gets a higher speed.
+- Each defect is a whole run of over-limit samples, with no missing reading or row inside it. Its worst reading sets its speed, and its ends come from distance traveled alone.
+- The speed limits are in order and share at most an end. Each place gets the lowest speed of the defects on it, and a place with no defect gets no limit.
+
+**Proved of the unmeasured stretches:**
+- All the track that a sensor missed is listed under that sensor. Each such stretch reaches from one reading to the next, or to an end of the survey, and has no reading inside it.
+- Cant that lasts for less than a twist's length is listed for that twist, and no other track is.
+- A defect, with any length of twist behind it, shares at most an end with a stretch that is unmeasured for its check.
+
+**Proved of the mileposts:**
+- The survey starts where `--start` and `--section` say. A start that could be two places or none is refused, and so is a survey that runs off the line. No other is refused for where it lies.
+- All that is found lies within the survey, and each distance there gets the milepost and section of a point within 0.264 ft of it.
+- Two places that are a foot or more apart never get the same milepost and section.
+- The jumps that are listed are those that the car passed, with the right distance and mileposts.
+
+**Only tested:**
+- Reading the files and options, passing them to the proved code, and printing the report.
+- Matching `--section` to a section's name, and refusing names that look alike.
+- The order of the defects, unmeasured stretches and jumps, which of equally bad readings is given, and the joining of equal speed limits.
+- Which section names a place right at a jump, whether a jump is called a repeat, and the warning about `--spacing`.
+- That no input makes it crash. Sizes, ranges and overflow that aren't proved are checked as it runs, and would stop it with no report.
+
+Besides examples, all four of the report's tables are compared with a slow model, on generated surveys, tables of limits, lines and odometer readings. All the test data is made up.
 
 The files are held in memory. A 400-mile survey with a sample at each foot took half a second and 140 MB. With a defect every few feet, it took 3 seconds and 1.5 GB.

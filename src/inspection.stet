@@ -92,7 +92,7 @@ fn unmeasured(survey: Survey, rules: [Rule]) -> List<Unmeasured> {
   without_cant = gaps.unmeasured(survey, survey.has_cant())
   var all = labeled(without_gauge, :gauge) + labeled(without_cant, :cant)
   for done, rule in rules {
-    // The prover can find this by itself, but only in a long search.
+    // The short runs of each twist so far are listed. The sort below only reorders them.
     invariant every earlier in rules[..done] {
       if earlier.check is :twist(length) {
         has_all(all, twist.too_short(survey, length), :twist(length))
