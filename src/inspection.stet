@@ -99,6 +99,9 @@ fn unmeasured(survey: Survey, rules: [Rule]) -> List<Unmeasured> {
       }
     }
 
+    // Without this, the proof needs a long search.
+    invariant every stretch in all { stretch.is_true_of(survey) }
+
     if rule.check is :twist(length) {
       all.append(labeled(twist.too_short(survey, length), :twist(length)))
     }
