@@ -65,6 +65,20 @@ test "a speed of 0 is shown as STOP" with scenarios {
   })
 }
 
+// The cant changes by 3 inches in 25 ft, from a sample to halfway between two others.
+test "twisted track is found whichever way the car ran over it" with scenarios {
+  track = each("3 0 0 0 0 0", "0 0 0 0 1.5 0 -1.5 -1.5 0 0 0 0").words().list()
+  cants = if each(false, true) { track.reversed() } else { track }
+  rows = List.filled_by(cants.size, at => "{10 * at},56.5,{cants[at]}\n")
+  with_tool(() => {
+    write_file("survey.csv", "distance_ft,gauge_in,cant_in\n{rows.join("")}")
+    write_file("limits.csv", "check,length_ft,over_in,speed_mph\ntwist,25,2.5,0\n")
+    report = run_with(usual).stdout
+    expect report.contains("DEFECTS: 1\n") and report.contains("25 ft twist   3 in")
+    expect report.contains("SPEED LIMITS: 1\n") and report.contains("ft   STOP\n")
+  })
+}
+
 test "a bad file is refused with its name and line, and no report" with scenarios {
   with_tool(() => {
     write_file("survey.csv", "distance_ft,gauge_in,cant_in\n0,56.5,0\n0,58,0\n")

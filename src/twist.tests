@@ -26,10 +26,10 @@ test "a length that starts between two samples takes the cant between theirs" {
   expect twists("0:1 1.5:0 2.5:0", 1.5) == "- 1 0.3334"
 }
 
-// This is the first open question in NOTES.md. Both are the same track, from either end.
-test "a length that ends between two samples isn't looked at" {
+// Both are the same track, from either end.
+test "a length that ends between two samples counts at the next one" {
   expect twists("0:0 1:0 2:0 3:0 4:3", 3.1) == "- - - - 3"
-  expect twists("0:3 1:0 2:0 3:0 4:0", 3.1) == "- - - - 0.3"
+  expect twists("0:3 1:0 2:0 3:0 4:0", 3.1) == "- - - - 3"
 }
 
 test "no twist is computed across missing data, even with cant at both ends" {
