@@ -31,6 +31,7 @@ pub fn inspect(survey: Survey, rules: [Rule], nominal: Gauge) -> Findings {
 
   claim every rule in rules { slows_bad_track(result.zones, survey, rule, nominal) }
   claim every rule in rules { slows_twisted_track(result.zones, survey, rule) }
+  claim every rule in rules { slows_twist_either_way(result.zones, survey, rule) }
 
   // The unmeasured stretches are just those that lack data.
   claim lists_all_missing(result.unmeasured, survey, rules)

@@ -90,14 +90,55 @@ pub spec fn slows_twisted_track(limited: [Zone], survey: Survey, rule: Rule) -> 
         near = survey.samples[first]
         if is_twisted_by(limit.over, near, far, rule.check)
             and twist.has_cant_throughout(survey, first, last) {
-          every place: Feet {
-            if near.distance <= place <= far.distance {
-              zones.is_held_to(limited, place, limit.speed)
-            }
-          }
+          is_held_along(limited, near.distance, far.distance, limit.speed)
         }
       }
     }
+  }
+}
+
+// Whether a place is between two samples, and the cant there, on the straight line between theirs,
+// differs from another sample's by more than this much.
+spec fn differs_by(
+  over: Inches,
+  other: Sample,
+  place: Feet,
+  before: Sample,
+  after: Sample,
+) -> Bool {
+  some(cant) = other.cant else return false
+  some(a) = before.cant else return false
+  some(b) = after.cant else return false
+  behind = place.units - before.distance.units
+  ahead = after.distance.units - place.units
+  excess = (a.units - cant.units) * ahead + (b.units - cant.units) * behind
+  behind > 0 and ahead > 0 and max(excess, -excess) > over.units * (behind + ahead)
+}
+
+// The same where the length has a sample at just one end, whichever end the car came to first.
+pub spec fn slows_twist_either_way(limited: [Zone], survey: Survey, rule: Rule) -> Bool {
+  :twist(length) = rule.check else return true
+  samples = survey.samples
+  every limit in rule.limits {
+    every last, far in samples {
+      every first in 0..last {
+        near = samples[first]
+        if twist.has_cant_throughout(survey, first, last) {
+          (if differs_by(limit.over, near, near.distance + length, samples[last - 1], far) {
+            is_held_along(limited, near.distance, near.distance + length, limit.speed)
+          })
+            and if differs_by(limit.over, far, far.distance - length, near, samples[first + 1]) {
+              is_held_along(limited, far.distance - length, far.distance, limit.speed)
+            }
+        }
+      }
+    }
+  }
+}
+
+spec fn is_held_along(limited: [Zone], from: Feet, to: Feet, speed: Int) -> Bool {
+  every place: Feet {
+    if from <= place <= to { zones.is_held_to(limited, place, speed) }
   }
 }
 

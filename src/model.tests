@@ -86,15 +86,18 @@ fn cant_at(points: [Point], tick: Int) -> Int? {
   low + (high - low) * (tick - before.tick) / (after.tick - before.tick)
 }
 
+// The twist over the length that starts at a tick, if all of it was measured.
+fn twist_from(points: [Point], start: Int, length: Int) -> Int? {
+  for tick in start..start + length { _ = try cant_at(points, tick) }
+  ((try cant_at(points, start + length)) - (try cant_at(points, start))).abs()
+}
+
 fn deviation(points: [Point], point: Point, kind: Kind) -> Int? {
   match kind {
     :wide => 6 * (try point.gauge)
     :narrow => -6 * (try point.gauge)
     :cant => 6 * (try point.cant).abs()
-    :twist(length) => {
-      for tick in point.tick - length..point.tick { _ = try cant_at(points, tick) }
-      (6 * (try point.cant) - (try cant_at(points, point.tick - length))).abs()
-    }
+    :twist(length) => try twist_from(points, point.tick - length, length)
   }
 }
 
@@ -316,28 +319,40 @@ fn points_of(samples: [Drawn]) -> List<Point> {
   points
 }
 
-fn expect_models_report(samples: [Drawn], limits: [Row], trip: Trip) {
-  points = points_of(samples)
-  laid = laid_out(trip, points[points.size - 1].tick)
+// What the real command prints.
+fn report_on(points: [Point], limits: [Row], laid: Laid) -> Text {
   start = place(0, laid).replace(" ", " --section ")
-  direction = if trip.is_up { "up" } else { "down" }
-  options = "--gauge 56 --spacing {feet(spacing)} --start {start} --direction {direction}"
+  options = "--gauge 56 --spacing {feet(spacing)} --start {start} --direction {direction(laid)}"
+  var report = ""
   scenarios.run(main.main, autostart: false, () => {
     write_file("s", survey_file(points, laid))
     write_file("l", limits_file(limits))
     write_file("m", line_file(laid))
     outcome = run_command("s --limits l --mileposts m {options}")
     expect outcome.exit_code == 0
-
-    ends = "{place(0, laid)} to {place(laid.last_tick, laid)}, {feet(laid.last_tick)} ft"
-    expect outcome.stdout.starts_with("Survey         {ends}, mileposts going {direction}\n")
-
-    all = model_defects(points, limits)
-    expect rows_of(outcome.stdout, "DEFECTS") == all.map(found => defect_row(found, laid))
-    expect rows_of(outcome.stdout, "SPEED LIMITS") == speed_rows(all, laid)
-    expect rows_of(outcome.stdout, "UNMEASURED") == unmeasured_rows(points, limits, laid)
-    expect rows_of(outcome.stdout, "MILEPOST JUMPS") == jump_rows(laid)
+    report = outcome.stdout
   })
+
+  report
+}
+
+fn direction(laid: Laid) -> Text {
+  if laid.trip.is_up { "up" } else { "down" }
+}
+
+fn expect_models_report(samples: [Drawn], limits: [Row], trip: Trip) {
+  points = points_of(samples)
+  laid = laid_out(trip, points[points.size - 1].tick)
+  report = report_on(points, limits, laid)
+
+  ends = "{place(0, laid)} to {place(laid.last_tick, laid)}, {feet(laid.last_tick)} ft"
+  expect report.starts_with("Survey         {ends}, mileposts going {direction(laid)}\n")
+
+  all = model_defects(points, limits)
+  expect rows_of(report, "DEFECTS") == all.map(found => defect_row(found, laid))
+  expect rows_of(report, "SPEED LIMITS") == speed_rows(all, laid)
+  expect rows_of(report, "UNMEASURED") == unmeasured_rows(points, limits, laid)
+  expect rows_of(report, "MILEPOST JUMPS") == jump_rows(laid)
 }
 
 const full_table: List<Row> = [
@@ -379,7 +394,7 @@ test "the report matches the model for any table" (
 
 // Generated lists are short and full of holes, so they seldom have room for a long twist. These
 // surveys lose data rarely, and their readings wander, so that defects last and overlap.
-test "the report matches the model on a long survey" (seed: u64, trip: Trip) with scenarios {
+fn long_survey(seed: u64) -> List<Drawn> {
   var rng = random.new(seed), samples = List<Drawn>(), gauge = 0, cant = 0
   for _ in 0..40 {
     gauge = (gauge + rng.below(3) - 1).clamp(-3, 3)
@@ -391,6 +406,10 @@ test "the report matches the model on a long survey" (seed: u64, trip: Trip) wit
     })
   }
 
+  samples
+}
+
+test "the report matches the model on a long survey" (seed: u64, trip: Trip) with scenarios {
   more: List<Row> = [
     Row { kind: :twist(7), over: 2, speed: 25 },
     Row { kind: :narrow, over: 2, speed: 0 },
@@ -398,5 +417,49 @@ test "the report matches the model on a long survey" (seed: u64, trip: Trip) wit
     Row { kind: :twist(7), over: 3, speed: 0 },
   ]
 
-  expect_models_report(samples, full_table + more, trip)
+  expect_models_report(long_survey(seed), full_table + more, trip)
 }
+
+// This doesn't ask which lengths the program looks at. It lays one down at every tick, as a crew
+// could, whether or not either end is at a sample.
+test "each length of twisted track meets a speed limit that is low enough" (
+  seed: u64,
+  length: TwistTicks,
+  trip: Trip,
+) with scenarios {
+  kind = Kind.twist(length)
+  limits = [
+    Row { kind, over: 1, speed: 40 },
+    Row { kind, over: 2, speed: 25 },
+    Row { kind, over: 3, speed: 5 },
+  ]
+  points = points_of(long_survey(seed))
+  laid = laid_out(Trip { ..trip, odometer: 0 }, points[points.size - 1].tick)
+  zones = rows_of(report_on(points, limits, laid), "SPEED LIMITS").map(row => zone_in(row))
+  for start in 0..laid.last_tick {
+    sixths = twist_from(points, start, length) else continue
+    allowed = speed_for(limits, kind, sixths) else continue
+    expect zones.any(
+      zone => zone.from <= start + length and start <= zone.to and zone.speed <= allowed
+    )
+  }
+}
+
+data Zone { from: Int, to: Int, speed: Int }
+
+// Reads a row of SPEED LIMITS, for an odometer that starts at 0.
+fn zone_in(row: Str) -> Zone {
+  [_, _, _, _, from, length, "ft", speed, "mph"] =
+    row.words().list() else panic("it is a speed limit")
+  Zone {
+    from: ticks_in(from),
+    to: ticks_in(from) + ticks_in(length),
+    speed: speed.to_int() else panic("it is a speed"),
+  }
+}
+
+fn ticks_in(text: Str) -> Int {
+  (Tenths.read(text) else panic("it is a number of feet")).units / 528
+}
+
+type Tenths = Decimal(1)
