@@ -1,10 +1,9 @@
 # Notes
 
 ## Open questions
-- **Should twist also be taken over lengths that end between two samples?** Here each length ends at a sample. So if it isn't a whole number of steps, the largest twist can be missed, most of all at the start of the survey or just after a gap. With samples 10 ft apart, a 3 in cant on the first sample alone gives a 31 ft twist of 0.3 in, and the same track run the other way gives 3 in. Looking both ways would find it, but would change which samples a twist defect has, and where it starts.
 - **Is cant measured from level?** The samples carry no design cant, so the deviation is the size of the cant itself, on either rail. A table for curved track has to allow for its superelevation.
 - **Is twist taken between the two ends of its length?** It is here, as SPEC.md words it. Some rules (such as "warp") take the largest difference between any two points within the length, which can be more.
-- **How much track does a twist defect cover?** Here, all the track that its readings were taken over, so it starts one twist length before its first over-limit sample. Otherwise the speed limit could miss the track that is twisted.
+- **How much track does a twist defect cover?** Here, all the track that its readings were taken over, so it starts one twist length before its first over-limit sample, or up to a step before that. Otherwise the speed limit could miss the track that is twisted.
 - **What speed applies on unmeasured track?** SPEC.md gives none, so the report lists the stretch and sets no speed for it.
 
 ## Rules that must always hold
@@ -20,7 +19,8 @@
 - Each check makes its own defects, so wide gauge followed at once by narrow gauge is two. Cant that flips from one rail to the other while over the limit is one.
 - One sensor's missing data doesn't split the other sensor's defects.
 - Of equally bad readings in a defect, the first is given as its worst.
-- Twist is computed once at each sample, looking back. If its length starts between two samples, the cant there is taken on the straight line between them, and the twist is rounded up to 0.0001 in.
+- Twist is taken over every length that has a sample at either end. If the other end is between two samples, the cant there is taken on the straight line between them, and the twist is rounded up to 0.0001 in.
+- A sample's twist is the worst of the lengths that end at it, or since the sample before it. A defect covers all the lengths of its samples, and its "Worst at" is the far end of the worst one.
 - Two twist defects of one length can overlap, since each covers the track that it was measured over.
 - Speed limits that touch are joined if their speeds are equal. Where two meet, the lower holds at the shared point.
 - An unmeasured stretch reaches from the last reading before it to the first one after it, or to an end of the survey. A sensor's gaps are listed even if the table has no limits for it.

@@ -54,7 +54,7 @@ It exits with 0 after a report, whatever that found, with 2 if a file or an opti
 - **SPEED LIMITS** is what governs: the lowest speed of the defects on each piece of track. DEFECTS gives each defect's own speed.
 - Each milepost comes with its section's name, so 12.4727 West and 12.4727 Bypass can't be confused.
 - Odometer is the survey's distance at the start of the row. Lengths come from it, and not from mileposts.
-- A defect reaches from its first over-limit sample to its last, so one sample has a length of 0. A twist defect also covers the length of twist before its first sample.
+- A defect reaches from its first over-limit sample to its last, so one sample has a length of 0. A twist defect also covers the length of twist before its first sample, and up to a step more if the samples don't fit that length evenly.
 - **UNMEASURED** track has no speed set, and is not known to be good. It includes twist where the cant lasted for less than the twist's length.
 
 ## The files
@@ -77,11 +77,12 @@ The proofs start from the samples, limits and sections once they have been read,
 
 **Proved of the readings:**
 - No gauge or cant is lost or changed, and each gets the deviation in the table above.
-- Twist is computed at just the samples where the cant is unbroken for its whole length behind them. It is the change in cant over that length, rounded up to 0.0001 in. A length that ends between two samples isn't looked at, which can miss a twist (see NOTES.md).
+- Twist is computed at just the samples where the cant is unbroken for its whole length behind them. It is the change in cant over that length, rounded up to 0.0001 in, for the worst length that ends in the step up to that sample and has a sample at either end.
 - A step of twice `--spacing` or more is missing data, and one of `--spacing` or less isn't. That the line between them is at 1.5 times is only tested.
 
 **Proved of the defects and speed limits:**
 - Each over-limit reading is in just one defect of its check. It lies in a speed limit too, and neither is faster than the table allows for it. A larger deviation never gets a higher speed.
+- A twisted length with unbroken cant and a sample at either end is held to the table's speed from end to end, whichever way the car ran.
 - Each defect is a whole run of over-limit samples, with no missing reading or row inside it. Its worst reading sets its speed, and its ends come from distance traveled alone.
 - The speed limits are in order and share at most an end. Each place gets the lowest speed of the defects on it, and a place with no defect gets no limit.
 
@@ -98,6 +99,7 @@ The proofs start from the samples, limits and sections once they have been read,
 
 **Only tested:**
 - Reading the files and options, passing them to the proved code, and printing the report.
+- That a length of twist with no sample at either end is never worse than those that are looked at.
 - Matching `--section` to a section's name, and refusing names that look alike.
 - The order of the defects, unmeasured stretches and jumps, which of equally bad readings is given, and the joining of equal speed limits.
 - Which section names a place right at a jump, whether a jump is called a repeat, and the warning about `--spacing`.

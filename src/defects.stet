@@ -2,12 +2,13 @@
 // or split a defect.
 import ./gaps { Run }
 import ./limits { Check, Rule }
-import ./survey { Survey }
-import ./twist
+import ./survey { Sample, Survey }
+import ./twist { Twist }
 import ./units { Distance, Gauge, Inches, Mph, Span }
 
-// A reading, and how far it is from perfect track in the way that its check looks at.
-pub data Reading { at: Distance, value: Inches, deviation: Inches }
+// A reading, and how far it is from perfect track in the way that its check looks at. It stands for
+// the track from `from` to its sample, which has no length unless it is a twist.
+pub data Reading { from: Distance, at: Distance, value: Inches, deviation: Inches }
 
 // `run` is the over-limit samples, and `span` is the track that they were measured over.
 pub data Defect { check: Check, run: Run, span: Span, worst: Reading, speed: Mph }
@@ -30,17 +31,31 @@ pub spec fn Reading.is_taken_at(
   nominal: Gauge,
 ) -> Bool {
   sample = survey.samples.get(at) else return false
-  @at == sample.distance and match check {
-    :wide_gauge => sample.gauge == @value and nominal + @deviation == @value
-    :narrow_gauge => sample.gauge == @value and nominal - @deviation == @value
-    :cant => sample.cant == @value and @deviation == max(@value, -@value)
-    :twist(length) => twist.is_twist_at(@value, survey, at, length) and @deviation == @value
+  is_here = @from == sample.distance and @at == sample.distance
+  match check {
+    :wide_gauge => is_here and sample.gauge == @value and nominal + @deviation == @value
+    :narrow_gauge => is_here and sample.gauge == @value and nominal - @deviation == @value
+    :cant => is_here and sample.cant == @value and @deviation == max(@value, -@value)
+    :twist(length) => @deviation == @value
+      and Twist { size: @value, end: @at, from: @from }.is_at(survey, at, length)
+  }
+}
+
+// Whether each reading lies at or behind its sample, and starts no sooner than those before it.
+pub spec fn are_in_order(readings: [Reading?], survey: Survey) -> Bool {
+  readings.size == survey.samples.size and every at, reading in readings {
+    if reading is some(later) {
+      later.from <= later.at <= survey.samples[at].distance and every before in 0..at {
+        if readings[before] is some(earlier) { earlier.from <= later.from }
+      }
+    }
   }
 }
 
 // What a check reads at each sample, or none where it has no data.
 pub fn readings(survey: Survey, check: Check, nominal: Gauge) -> List<Reading?> {
   claim result.size == survey.samples.size
+  claim are_in_order(result, survey)
 
   // No reading is lost, made up or changed.
   claim every at, reading in result { (reading is not none) == is_measured_at(survey, at, check) }
@@ -48,25 +63,24 @@ pub fn readings(survey: Survey, check: Check, nominal: Gauge) -> List<Reading?> 
     if reading is some(taken) { taken.is_taken_at(survey, at, check, nominal) }
   }
 
-  values: List<Inches?> = match check {
-    :wide_gauge | :narrow_gauge => survey.samples.map(sample => sample.gauge)
-    :cant => survey.samples.map(sample => sample.cant)
-    :twist(length) => twist.readings(survey, length)
+  samples = survey.samples
+  match check {
+    :wide_gauge =>
+      samples.map(sample => sample.gauge.map(gauge => taken_at(sample, gauge, gauge - nominal)))
+    :narrow_gauge =>
+      samples.map(sample => sample.gauge.map(gauge => taken_at(sample, gauge, nominal - gauge)))
+    :cant => samples.map(sample => sample.cant.map(cant => taken_at(sample, cant, cant.abs())))
+    :twist(length) =>
+      twist.readings(survey, length).map(found => found.map(worst => of_twist(worst)))
   }
-
-  List.filled_by(values.size, at => values[at].map(value => Reading {
-    at: survey.samples[at].distance,
-    value,
-    deviation: deviation(check, value, nominal),
-  }))
 }
 
-fn deviation(check: Check, value: Inches, nominal: Gauge) -> Inches {
-  match check {
-    :wide_gauge => value - nominal
-    :narrow_gauge => nominal - value
-    :cant | :twist(_) => value.abs()
-  }
+fn taken_at(sample: Sample, value: Inches, deviation: Inches) -> Reading {
+  Reading { from: sample.distance, at: sample.distance, value, deviation }
+}
+
+fn of_twist(worst: Twist) -> Reading {
+  Reading { from: worst.from, at: worst.end, value: worst.size, deviation: worst.size }
 }
 
 // The top speed that one reading allows, or none if it is missing or within the limits.
@@ -89,11 +103,11 @@ pub spec fn is_rated_by_worst(defect: Defect, rule: Rule, readings: [Reading?]) 
     and rule.speed_for(defect.worst.deviation) == defect.speed
 }
 
-// Whether the defect reaches from its first sample, less any length of twist, to its last.
-pub spec fn is_placed_by_distance(defect: Defect, survey: Survey) -> Bool {
-  behind = if defect.check is :twist(length) { length } else { 0 }
-  defect.run.last < survey.samples.size
-    and defect.span.from == survey.samples[defect.run.first].distance - behind
+// Whether the defect reaches from where its first reading starts to its last sample.
+pub spec fn is_placed_by_distance(defect: Defect, survey: Survey, readings: [Reading?]) -> Bool {
+  defect.run.last < min(survey.samples.size, readings.size)
+    and readings[defect.run.first] is some(first)
+    and defect.span.from == first.from
     and defect.span.to == survey.samples[defect.run.last].distance
 }
 
@@ -114,7 +128,7 @@ pub spec fn is_defect_of(defect: Defect, survey: Survey, rule: Rule, readings: [
     and not carries_on(survey, rule, readings, run.first)
     and not carries_on(survey, rule, readings, run.last + 1)
     and is_rated_by_worst(defect, rule, readings)
-    and is_placed_by_distance(defect, survey)
+    and is_placed_by_distance(defect, survey, readings)
 }
 
 // Whether each over-limit sample is in a defect of its own check, no faster than the rule allows.
@@ -130,6 +144,8 @@ pub spec fn has_every_defect(
         defect.check == rule.check
           and defect.run.first <= at <= defect.run.last
           and defect.span.covers(survey.samples[at].distance)
+          and reading is some(taken)
+          and defect.span.from <= taken.from
           and defect.speed <= speed
       }
     }
@@ -148,6 +164,7 @@ pub spec fn are_distinct(found: [Defect]) -> Bool {
 
 pub fn find(survey: Survey, rule: Rule, readings: [Reading?]) -> List<Defect> {
   require readings.size == survey.samples.size
+  proved require are_in_order(readings, survey)
 
   // A defect is a whole run of over-limit samples, with no missing data in it.
   claim result.map(defect => defect.run) == gaps.runs(survey, over_limit(rule, readings))
@@ -159,9 +176,16 @@ pub fn find(survey: Survey, rule: Rule, readings: [Reading?]) -> List<Defect> {
 
   runs = gaps.runs(survey, over_limit(rule, readings))
   found = runs.map(run => describe(run, survey, rule, readings))
+  prove every k, run in runs { found[k].run == run and found[k].check == rule.check }
+  prove every later, run in runs {
+    every earlier in 0..later { runs[earlier].last < run.first }
+  }
+
   prove every k, run in runs {
     found[k].run == run and every at in run.first..run.last + 1 {
       found[k].span.covers(survey.samples[at].distance)
+        and readings[at] is some(taken)
+        and found[k].span.from <= taken.from
         and speed_at(rule, readings[at]) is some(speed)
         and found[k].speed <= speed
     }
@@ -173,17 +197,17 @@ pub fn find(survey: Survey, rule: Rule, readings: [Reading?]) -> List<Defect> {
 fn describe(run: Run, survey: Survey, rule: Rule, readings: [Reading?]) -> Defect {
   require run.last < readings.size and readings.size == survey.samples.size
   claim result.run == run and result.check == rule.check
-  claim is_rated_by_worst(result, rule, readings) and is_placed_by_distance(result, survey)
+  claim is_rated_by_worst(result, rule, readings)
+    and is_placed_by_distance(result, survey, readings)
 
-  var worst = readings[run.first] else panic("an over-limit sample has a reading")
+  first = readings[run.first] else panic("an over-limit sample has a reading")
+  var worst = first
   for at in run.first + 1..run.last + 1 {
     reading = readings[at] else panic("an over-limit sample has a reading")
     if reading.deviation > worst.deviation { worst = reading }
   }
 
-  var from = survey.samples[run.first].distance
-  if rule.check is :twist(length) { from -= length }
-  span = Span { from, to: survey.samples[run.last].distance }
+  span = Span { from: first.from, to: survey.samples[run.last].distance }
   speed = rule.speed_for(worst.deviation) else panic("the worst reading is over a limit")
   Defect { check: rule.check, run, span, worst, speed }
 }

@@ -44,6 +44,11 @@ test "a twist defect covers the track that the twist was measured over" {
   expect found(:twist(2), "0,,0 1,,0 2,,0.75 3,,1.5 4,,1.5") == "1-3, 1.5 at 3, 40 mph"
 }
 
+test "a twist defect is on the same track from either end, and says where its worst length ends" {
+  expect found(:twist(2.5), "0,,0 1,,0.5 2,,0.5 3,,1.5 4,,1.5 5,,1.5") == "0-3, 1.25 at 3, 40 mph"
+  expect found(:twist(2.5), "0,,1.5 1,,1.5 2,,1.5 3,,0.5 4,,0.5 5,,0") == "2-5, 1.25 at 4.5, 40 mph"
+}
+
 test "a change in cant across missing data is no twist defect" {
   expect found(:twist(2), "0,,0 1,,0 2,,0 3,, 4,,5 5,,5 6,,5") == ""
 }

@@ -92,29 +92,44 @@ fn twist_from(points: [Point], start: Int, length: Int) -> Int? {
   ((try cant_at(points, start + length)) - (try cant_at(points, start))).abs()
 }
 
-fn deviation(points: [Point], point: Point, kind: Kind) -> Int? {
+// A deviation, and the tick at which it was taken.
+data Taken { tick: Int, sixths: Int }
+
+// What a sample is judged by. For twist, that is each length that ends since the sample before it,
+// and has a sample at either end.
+fn taken_at(points: [Point], at: Int, kind: Kind) -> List<Taken> {
+  point = points[at]
+  since = if at > 0 { points[at - 1].tick } else { point.tick - 1 }
+  List
+    .filled_by(point.tick - since, k => since + 1 + k)
+    .filter(tick => points.any(other => other.tick == tick or other.tick == tick - kind.behind()))
+    .filter_map(tick => Taken { tick, sixths: try deviation(points, point, tick, kind) })
+}
+
+fn deviation(points: [Point], point: Point, tick: Int, kind: Kind) -> Int? {
   match kind {
     :wide => 6 * (try point.gauge)
     :narrow => -6 * (try point.gauge)
     :cant => 6 * (try point.cant).abs()
-    :twist(length) => try twist_from(points, point.tick - length, length)
+    :twist(length) => try twist_from(points, tick - length, length)
   }
 }
 
-data Found { kind: Kind, from: Int, to: Int, worst: Point, sixths: Int, speed: Int }
+data Found { kind: Kind, from: Int, to: Int, worst: Point, taken: Taken, speed: Int }
 
 fn model_defects(points: [Point], limits: [Row]) -> List<Found> {
   var all = List<Found>()
   for kind in kinds_in(limits) {
     for at, point in points {
-      sixths = deviation(points, point, kind) else continue
-      speed = speed_for(limits, kind, sixths) else continue
+      candidates = taken_at(points, at, kind)
+      taken = candidates.max_by(one => (one.sixths, -one.tick)) else continue
+      speed = speed_for(limits, kind, taken.sixths) else continue
       var found = Found {
         kind,
-        from: point.tick - kind.behind(),
+        from: candidates[0].tick - kind.behind(),
         to: point.tick,
         worst: point,
-        sixths,
+        taken,
         speed,
       }
 
@@ -123,7 +138,7 @@ fn model_defects(points: [Point], limits: [Row]) -> List<Found> {
           and last.to == points[at - 1].tick
           and not is_gap(points[at - 1], point) {
         found = Found {
-          ..if sixths > last.sixths { found } else { last },
+          ..if taken.sixths > last.taken.sixths { found } else { last },
           from: last.from,
           to: point.tick,
         }
@@ -184,12 +199,11 @@ fn defect_row(found: Found, laid: Laid) -> Text {
   worst = match found.kind {
     :wide | :narrow => "{56 + (found.worst.gauge else panic("it was measured"))}"
     :cant => "{found.worst.cant else panic("it was measured")}"
-    :twist(_) =>
-      "{found.sixths / 6}{["", ".1667", ".3334", ".5", ".6667", ".8334"][found.sixths % 6]}"
+    :twist(_) => "{found.taken.sixths / 6}{["", ".1667", ".3334", ".5", ".6667", ".8334"][found.taken.sixths % 6]}"
   }
 
   "{stretch(found.from, found.to, laid)} {found.kind.title()} {worst} in "
-    + "{place(found.worst.tick, laid)} {speed_cell(found.speed)}"
+    + "{place(found.taken.tick, laid)} {speed_cell(found.speed)}"
 }
 
 // Looks at each tick, and halfway between each two, and groups those that have the same speed.

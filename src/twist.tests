@@ -8,7 +8,9 @@ fn surveyed(words: Str) -> Survey {
 }
 
 fn twists(words: Str, length: Length) -> Text {
-  readings(surveyed(words), length).map(twist => twist.map(t => inches_text(t)) else "-").join(" ")
+  readings(surveyed(words), length)
+    .map(twist => twist.map(t => inches_text(t.size)) else "-")
+    .join(" ")
 }
 
 test "twist is the size of the change in cant over the length" {
@@ -17,11 +19,11 @@ test "twist is the size of the change in cant over the length" {
 }
 
 test "the length is in feet, and not in samples" {
-  expect twists("0:0 0.5:1 1:2 1.5:3 2:4 3:5", 2) == "- - - - 4 3"
+  expect twists("0:0 0.5:1 1:2 1.5:3 2:4 3:5", 2) == "- - - - 4 3.5"
 }
 
 test "a length that starts between two samples takes the cant between theirs" {
-  expect twists("0:0 1:1 2:1", 1.75) == "- - 0.75"
+  expect twists("0:0 1:1 2:3", 1.75) == "- - 2.75"
   expect twists("0:0 1:1 2:3", 0.5) == "- 0.5 1"
   expect twists("0:1 1.5:0 2.5:0", 1.5) == "- 1 0.3334"
 }
@@ -30,6 +32,7 @@ test "a length that starts between two samples takes the cant between theirs" {
 test "a length that ends between two samples counts at the next one" {
   expect twists("0:0 1:0 2:0 3:0 4:3", 3.1) == "- - - - 3"
   expect twists("0:3 1:0 2:0 3:0 4:0", 3.1) == "- - - - 3"
+  expect twists("0:0 1:1 2:1", 1.75) == "- - 1"
 }
 
 test "no twist is computed across missing data, even with cant at both ends" {
@@ -39,7 +42,7 @@ test "no twist is computed across missing data, even with cant at both ends" {
 
 test "the widest numbers that a file can hold don't overflow" {
   text = "distance_ft,gauge_in,cant_in\n-1e9,,-100\n5e8,,100\n1e9,,-100"
-  expect readings(survey.parse(text, 1_000_000_000), 500_000_000.001)[2] == 200
+  expect readings(survey.parse(text, 1_000_000_000), 500_000_000.001)[2]?.size == 200
 }
 
 test "cant that lasts for less than the length leaves the twist unmeasured" {

@@ -84,7 +84,9 @@ proof fn zones_cover_bad_track(
   }
 
   claim every rule in rules {
-    slows_bad_track(limited, survey, rule, nominal) and slows_twisted_track(limited, survey, rule)
+    slows_bad_track(limited, survey, rule, nominal)
+      and slows_twisted_track(limited, survey, rule)
+      and slows_twist_either_way(limited, survey, rule)
   }
 
   prove every zone in limited {
@@ -100,7 +102,9 @@ proof fn zones_cover_bad_track(
   }
 
   prove every rule in rules {
-    slows_bad_track(limited, survey, rule, nominal) and slows_twisted_track(limited, survey, rule)
+    slows_bad_track(limited, survey, rule, nominal)
+      and slows_twisted_track(limited, survey, rule)
+      and slows_twist_either_way(limited, survey, rule)
   } by {
     bad_track_is_slowed(found, limited, survey, rule, nominal)
   }
@@ -119,7 +123,6 @@ proof fn bad_track_is_slowed(
     rule,
     defects.readings(survey, rule.check, nominal),
   )
-  require every defect in found { defects.is_placed_by_distance(defect, survey) }
   require every defect in found {
     every place: Feet {
       if defect.span.covers(place) { zones.is_held_to(limited, place, defect.speed) }
@@ -128,26 +131,58 @@ proof fn bad_track_is_slowed(
 
   claim slows_bad_track(limited, survey, rule, nominal)
   claim slows_twisted_track(limited, survey, rule)
+  claim slows_twist_either_way(limited, survey, rule)
 
-  readings = defects.readings(survey, rule.check, nominal)
-
-  prove every limit in rule.limits {
-    every last, far in survey.samples {
-      every first in 0..last {
-        if is_twisted_by(limit.over, survey.samples[first], far, rule.check)
-            and twist.has_cant_throughout(survey, first, last) {
-          any defect in found {
-            defect.span.from <= survey.samples[first].distance
-              and far.distance <= defect.span.to
-              and defect.speed <= limit.speed
+  if rule.check is :twist(length) {
+    samples = survey.samples
+    prove every limit in rule.limits {
+      every last, far in samples {
+        every first in 0..last {
+          near = samples[first]
+          if twist.has_cant_throughout(survey, first, last) {
+            (if is_twisted_by(limit.over, near, far, rule.check) {
+              is_held_along(limited, near.distance, far.distance, limit.speed)
+            })
+              and (if differs_by(limit.over, near, near.distance + length, samples[last - 1], far) {
+                is_held_along(limited, near.distance, near.distance + length, limit.speed)
+              })
+              and if differs_by(limit.over, far, far.distance - length, near, samples[first + 1]) {
+                is_held_along(limited, far.distance - length, far.distance, limit.speed)
+              }
           }
         }
       }
+    } by {
+      if twist.has_cant_throughout(survey, first, last)
+          and twist.readings(survey, length)[last] is some(worst) {
+        no_length_is_worse(worst, limit.over, survey, first, last, length)
+      }
     }
-  } by {
-    if rule.check is :twist(length) and readings[last] is some(reading) {
-      twist.is_exact_between_samples(reading.value, survey, first, last, length)
-    }
+  }
+}
+
+// A sample's twist is over a limit if that of any of its lengths is.
+proof fn no_length_is_worse(
+  worst: twist.Twist,
+  over: Inches,
+  survey: Survey,
+  first: Size,
+  last: Size,
+  length: Length,
+) {
+  require first < last and twist.has_cant_throughout(survey, first, last)
+  require worst.is_at(survey, last, length)
+
+  spec samples = survey.samples
+  spec near = samples[first]
+  spec far = samples[last]
+  claim if is_twisted_by(over, near, far, :twist(length)) { worst.size > over }
+  claim if differs_by(over, near, near.distance + length, samples[last - 1], far) {
+    worst.size > over and worst.from <= near.distance
+  }
+
+  claim if differs_by(over, far, far.distance - length, near, samples[first + 1]) {
+    worst.size > over
   }
 }
 
