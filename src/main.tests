@@ -91,6 +91,23 @@ test "a bad file is refused with its name and line, and no report" with scenario
   })
 }
 
+// To CSV, all that lies between the two marks is one quoted cell.
+test "ditto marks in a column of notes don't hide the row that says to stop" with scenarios {
+  table_with_notes = """
+    check,length_ft,over_in,speed_mph,note
+    wide_gauge,,1,60,Rule 53
+    wide_gauge,,1.25,25,"
+    wide_gauge,,1.5,0,"
+    """
+  with_tool(() => {
+    write_file("survey.csv", "distance_ft,gauge_in,cant_in\n0,58.5,0\n")
+    write_file("limits.csv", table_with_notes)
+    expect run_with(usual) == refused(
+      "limits.csv:3: a quote isn't closed on this line, which could hide the rows after it"
+    )
+  })
+}
+
 test "a start that could be two places is refused" with scenarios {
   with_tool(() => {
     expect run_with("--start 12.45 --direction up --spacing 10")
