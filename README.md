@@ -58,7 +58,7 @@ It exits with 0 after a report, whatever that found, with 2 if a file or an opti
 - **UNMEASURED** track has no speed set, and is not known to be good. It includes twist where the cant lasted for less than the twist's length.
 
 ## The files
-All three are CSV with a header, as in example/. Other columns are ignored. Feet have up to 3 decimal places, and inches and mileposts up to 4.
+All three are CSV in UTF-8 with a header, as in example/. Other columns are ignored. Each row has to be on one line, so that a stray quote can't hide a row. Feet have up to 3 decimal places, and inches and mileposts up to 4.
 
 **The survey** has `distance_ft`, `gauge_in` and `cant_in`. Distance has to increase. A reading that is empty, `NA` or `NaN` means that its sensor gave no data.
 

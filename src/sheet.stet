@@ -9,6 +9,7 @@ pub type Sheet { reader: csv.Reader }
 
 pub fn open(text: Str, columns: [Str]) -> Sheet {
   var reader = csv.named_reader(text, ',') catch e { fail malformed(e) }
+  check_is_one_line(reader.names, reader.line)
   reader.rename_columns(name => name.trim().lower_ascii()) catch e { fail malformed(e) }
   for column in columns {
     if not reader.names.any(name => name == column) {
@@ -23,9 +24,21 @@ fn malformed(error: csv.ParseError) -> Problem {
   Problem { line: error.line, message: "{error.kind.message()}" }
 }
 
+// CSV lets a quoted cell have several lines, but two ditto marks would then swallow a row.
+fn check_is_one_line(cells: [Text], line: Int) {
+  if cells.any(cell => cell.has('\n')) {
+    fail Problem {
+      line,
+      message: "a quote isn't closed on this line, which could hide the rows after it",
+    }
+  }
+}
+
 // Moves to the next row, and returns false if there is none.
 pub fn Sheet.next(edit self) -> Bool {
-  @reader.next() catch e { fail malformed(e) }
+  has_row = @reader.next() catch e { fail malformed(e) }
+  if has_row { check_is_one_line(@reader.row, @reader.line) }
+  has_row
 }
 
 pub fn Sheet.cell(self, column: Str) -> Str {
