@@ -16,6 +16,11 @@ test "a column that is there twice is refused, since either could be meant" {
   expect parse("distance_ft,gauge_in,cant_in,Gauge_in\n0,56,0,59", 1) fails Problem { line: 1, .. }
 }
 
+test "columns that aren't used may share a name" {
+  expect parse("distance_ft,gauge_in,flag,cant_in,{each("flag", "Flag")}\n0,58,ok,1,ok", 1).samples
+    == [Sample { distance: 0, gauge: 58, cant: 1 }]
+}
+
 // The model's readings are whole inches near the nominal gauge. These have every decimal place.
 test "any samples are read back just as they were written" (first: Sample, others: List<Sample>) {
   var samples = ([first] + others).sorted_by(sample => sample.distance.units)
