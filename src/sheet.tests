@@ -34,3 +34,31 @@ test "whatever the other columns hold, each line is read or the file is refused"
     expect found is none
   }
 }
+
+type Heading = id | upper_id | flag | upper_flag | unnamed
+
+table typed(heading: Heading) -> Str {
+  :id         => "id"
+  :upper_id   => " ID"
+  :flag       => "flag"
+  :upper_flag => "Flag "
+  :unnamed    => ""
+}
+
+test "a column is read if the header has it just once, whatever else it has" (
+  headings: List<Heading>,
+) {
+  header = headings.map(heading => "{typed(heading)}").join(",")
+  row = headings.map(heading => if heading is :id | :upper_id { "7" } else { "x" }).join(",")
+  found = ids_in("{header}\n{row}")
+  if headings.count(heading => heading is :id | :upper_id) == 1 {
+    expect found == ["7"]
+  } else {
+    expect found is none
+  }
+}
+
+// A comma in a number, as in 57,9, would move the cells after it to the wrong columns.
+test "a row with more or fewer cells than the header is refused" {
+  expect ids_in("id,note\n{each("1", "1,a,b")}") is none
+}
