@@ -5,44 +5,51 @@ import csv
 pub data Problem { line: Int? = none, message: Text }
 
 // The rows below a header. Columns are found by name, and any others are ignored.
-pub type Sheet { reader: csv.Reader }
+pub type Sheet { reader: csv.Reader, names: List<Text> }
 
 pub fn open(text: Str, columns: [Str]) -> Sheet {
-  var reader = csv.named_reader(text, ',') catch e { fail malformed(e) }
-  check_is_one_line(reader.names, reader.line)
-  reader.rename_columns(name => name.trim().lower_ascii()) catch e { fail malformed(e) }
+  // The header is read as a row, since `csv.named_reader` refuses any name that is there twice.
+  var sheet = Sheet { reader: csv.reader(text, ','), names: [] }
+  if sheet.next_line() {
+    sheet.names = sheet.reader.row.map(name => name.trim().lower_ascii())
+  }
+
   for column in columns {
-    if not reader.names.any(name => name == column) {
-      fail Problem { message: "the header has no column named {column}" }
+    match sheet.names.count(name => name == column) {
+      0 => fail Problem { message: "the header has no column named {column}" }
+      1 => {}
+      else => fail sheet.problem("the header has more than one column named {column}")
     }
   }
 
-  Sheet { reader }
-}
-
-fn malformed(error: csv.ParseError) -> Problem {
-  Problem { line: error.line, message: "{error.kind.message()}" }
+  sheet
 }
 
 // CSV lets a quoted cell have several lines, but two ditto marks would then swallow a row.
-fn check_is_one_line(cells: [Text], line: Int) {
-  if cells.any(cell => cell.has('\n')) {
-    fail Problem {
-      line,
-      message: "a quote isn't closed on this line, which could hide the rows after it",
-    }
+fn Sheet.next_line(edit self) -> Bool {
+  has_row = @reader.next() catch e { fail Problem { line: e.line, message: "{e.kind.message()}" } }
+  if has_row and @reader.row.any(cell => cell.has('\n')) {
+    fail @problem("a quote isn't closed on this line, which could hide the rows after it")
   }
+
+  has_row
 }
 
 // Moves to the next row, and returns false if there is none.
 pub fn Sheet.next(edit self) -> Bool {
-  has_row = @reader.next() catch e { fail malformed(e) }
-  if has_row { check_is_one_line(@reader.row, @reader.line) }
-  has_row
+  if not @next_line() { return false }
+  if @reader.row.size != @names.size {
+    fail @problem(
+      "this row has {@reader.row.size.with_noun("cell", "cells")}, but the header has {@names.size}"
+    )
+  }
+
+  true
 }
 
 pub fn Sheet.cell(self, column: Str) -> Str {
-  (@reader.get(column) else panic("`open` was not given this column")).trim()
+  at = @names.find_where(name => name == column) else panic("`open` was not given this column")
+  @reader.row[at].trim()
 }
 
 pub fn Sheet.problem(self, message: Str) -> Problem { Problem { line: @reader.line, message } }
