@@ -176,22 +176,43 @@ pub fn find(survey: Survey, rule: Rule, readings: [Reading?]) -> List<Defect> {
 
   runs = gaps.runs(survey, over_limit(rule, readings))
   found = runs.map(run => describe(run, survey, rule, readings))
-  prove every k, run in runs { found[k].run == run and found[k].check == rule.check }
-  prove every later, run in runs {
-    every earlier in 0..later { runs[earlier].last < run.first }
+  proof one_for_each_run(found, runs, survey, rule, readings)
+  found
+}
+
+proof fn one_for_each_run(
+  found: [Defect],
+  runs: [Run],
+  survey: Survey,
+  rule: Rule,
+  readings: [Reading?],
+) {
+  require are_in_order(readings, survey) and found.size == runs.size
+  require every k in 1..runs.size { runs[k - 1].last < runs[k].first }
+  require every at, reading in readings {
+    if speed_at(rule, reading) is not none {
+      any run in runs { run.first <= at <= run.last }
+    }
   }
+
+  require every k, defect in found {
+    defect.run == runs[k]
+      and defect.check == rule.check
+      and is_rated_by_worst(defect, rule, readings)
+      and is_placed_by_distance(defect, survey, readings)
+  }
+
+  claim are_distinct(found)
+  claim has_every_defect(found, survey, rule, readings)
 
   prove every k, run in runs {
     found[k].run == run and every at in run.first..run.last + 1 {
       found[k].span.covers(survey.samples[at].distance)
         and readings[at] is some(taken)
         and found[k].span.from <= taken.from
-        and speed_at(rule, readings[at]) is some(speed)
-        and found[k].speed <= speed
+        and if speed_at(rule, readings[at]) is some(speed) { found[k].speed <= speed }
     }
   }
-
-  found
 }
 
 fn describe(run: Run, survey: Survey, rule: Rule, readings: [Reading?]) -> Defect {
