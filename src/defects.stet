@@ -204,15 +204,6 @@ proof fn one_for_each_run(
 
   claim are_distinct(found)
   claim has_every_defect(found, survey, rule, readings)
-
-  prove every k, run in runs {
-    found[k].run == run and every at in run.first..run.last + 1 {
-      found[k].span.covers(survey.samples[at].distance)
-        and readings[at] is some(taken)
-        and found[k].span.from <= taken.from
-        and if speed_at(rule, readings[at]) is some(speed) { found[k].speed <= speed }
-    }
-  }
 }
 
 fn describe(run: Run, survey: Survey, rule: Rule, readings: [Reading?]) -> Defect {
@@ -243,6 +234,8 @@ pub proof fn lies_on_measured_track(defect: Defect, survey: Survey, rule: Rule, 
 
   run = defect.run
   prove every at in run.first..run.last + 1 { is_measured_at(survey, at, rule.check) }
+
+  // Each check's run is unbroken in its own sensor's data.
   match rule.check {
     :wide_gauge | :narrow_gauge => { prove gaps.is_unbroken(survey, survey.has_gauge(), run) }
     :cant => { prove gaps.is_unbroken(survey, survey.has_cant(), run) }

@@ -67,6 +67,7 @@ fn all_defects(survey: Survey, rules: [Rule], nominal: Gauge) -> List<Defect> {
 
   var found = List<Defect>()
   for done, rule in rules {
+    // The rules so far have all of their defects, and no others.
     invariant lists_all_defects(found, survey, rules[..done], nominal)
     invariant lists_only_defects(found, survey, rules[..done], nominal)
 

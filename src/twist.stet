@@ -124,6 +124,8 @@ pub fn readings(survey: Survey, length: Length) -> List<Twist?> {
   var twists = List<Twist?>(), back = 0
   for at, sample in samples {
     invariant twists.size == at and 0 <= back <= max(at - 1, 0)
+
+    // This is why no length reaches across missing data.
     invariant back >= at - 1 or has_cant_throughout(survey, back, at - 1)
     invariant at == 0
       or follows_break(survey, back)
@@ -165,6 +167,7 @@ fn worst_at(survey: Survey, at: Size, length: Length, behind: Run) -> Twist {
 
   // This goes backward, so that of equal lengths the first is kept.
   for first in reverse behind.first..behind.last + 1 {
+    // `worst` is a real length, and none so far is worse or starts sooner.
     invariant is_one_of(worst, survey, at, length) and worst.from <= start
     invariant not exceeds(
       worst.size.units,
