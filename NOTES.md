@@ -4,7 +4,10 @@
 - **Is cant measured from level?** The samples carry no design cant, so the deviation is the size of the cant itself, on either rail. A table for curved track has to allow for its superelevation.
 - **Is twist taken between the two ends of its length?** It is here, as SPEC.md words it. Some rules (such as "warp") take the largest difference between any two points within the length, which can be more.
 - **How much track does a twist defect cover?** Here, all the track that its readings were taken over, so it starts one twist length before its first over-limit sample, or up to a step before that. Otherwise the speed limit could miss the track that is twisted.
-- **What speed applies on unmeasured track?** SPEC.md gives none, so the report lists the stretch and sets no speed for it.
+- **What speed applies on unmeasured track?** SPEC.md gives none, so the report lists the stretch and sets no speed for it. That holds even between two readings that each call for STOP.
+- **Should a survey whose last line has no line break be refused?** It is accepted, as CSV allows. So a file that was cut off inside its last number reads a cant of 3.9 as 3, with no warning. Refusing would catch that, but would also turn away whole files that some programs write.
+- **Should a twist that is shorter than `--spacing` count as checked?** It does, with the cant taken to run straight between samples. With samples 10 ft apart, a rise of 3 in between two of them is a 3 ft twist of 0.9 in, though it could be all 3. It could be listed as not checked instead.
+- **Should section names that only look alike be refused?** Main with a Latin a and Main with a Cyrillic one are accepted as two names, and a crew couldn't tell them apart. Allowing only ASCII would rule that out, but would refuse accents too.
 
 ## Rules that must always hold
 1. Every over-limit reading is in a defect, whose speed is no higher than the table allows for that reading.
@@ -29,5 +32,5 @@
 - A mile is 5,280 ft of travel from `--start`. The odometer isn't corrected for drift, and a long or short mile needs a new section.
 - A survey that runs off an end of the line is refused.
 - A table is refused if it lists a deviation twice for a check, or gives a larger one a higher speed.
-- Section names are compared without regard to case, invisible characters, or the kind and number of spaces between words. Letters of different alphabets that look alike count as different.
+- Section names are compared without regard to case, invisible characters, or the kind and number of spaces between words.
 - A number with too many decimal places is refused, and never rounded. So is a gauge or cant beyond 100 in, or a gauge of 0 or less.

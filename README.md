@@ -78,7 +78,7 @@ The proofs start from the samples, limits and sections once they have been read,
 **Proved of the readings:**
 - No gauge or cant is lost or changed, and each gets the deviation in the table above.
 - Twist is computed at just the samples where the cant is unbroken for its whole length behind them. It is the change in cant over that length, rounded up to 0.0001 in, for the worst length that ends in the step up to that sample and has a sample at either end.
-- A step of twice `--spacing` or more is missing data, and one of `--spacing` or less isn't. That the line between them is at 1.5 times is only tested.
+- A step of twice `--spacing` or more is missing data, and one of `--spacing` or less isn't. That the line between them is at 1.5 times is only tested. A dropped row goes unnoticed if the samples on each side are no further apart than that.
 
 **Proved of the defects and speed limits:**
 - Each over-limit reading is in just one defect of its check. It lies in a speed limit too, and neither is faster than the table allows for it. A larger deviation never gets a higher speed.
@@ -107,4 +107,4 @@ The proofs start from the samples, limits and sections once they have been read,
 
 Besides examples, all four of the report's tables are compared with a slow model, on generated surveys, tables of limits, lines and odometer readings. All the test data is made up.
 
-The files are held in memory. A 400-mile survey with a sample at each foot took half a second and 140 MB. With a defect every few feet, it took 3 seconds and 1.5 GB.
+The files are held in memory. A 400-mile survey with a sample at each foot took half a second and 210 MB. With a defect every few feet, it took 3 seconds and 1.5 GB.
