@@ -155,3 +155,62 @@ test "a damaged file gives a report or a refusal, and never a crash" (
     }
   })
 }
+
+// Runs the command on a line that was never rerouted, from milepost 10, with samples 10 ft apart.
+fn run_on(samples: Str, table_rows: Str, options: Str = "--direction up") -> CommandResult {
+  write_file("survey.csv", "distance_ft,gauge_in,cant_in\n{samples}")
+  write_file("limits.csv", "check,length_ft,over_in,speed_mph\n{table_rows}")
+  write_file("mileposts.csv", "section,from_mp,to_mp\nMain,0,100\n")
+  run_with("--start 10 --spacing 10 {options}")
+}
+
+fn refused_as_whole_gauge(line: Int, over: Str, nominal: Str) -> CommandResult {
+  refused(
+    "limits.csv:{line}: over_in is \"{over}\", but must be less than half the nominal gauge of "
+      + "{nominal} in, since it is measured from the nominal gauge"
+  )
+}
+
+test "a gauge limit that was typed as a whole gauge is refused" with scenarios {
+  with_tool(() => {
+    samples = "0,56.5,0\n10,58.4,0\n20,58.6,0\n30,56.5,0\n"
+    expect run_on(samples, "wide_gauge,,57.5,40\nwide_gauge,,58,0\n")
+      == refused_as_whole_gauge(2, "57.5", "56.5")
+
+    // The second row also conflicts with the first, but that isn't what is wrong with it.
+    expect run_on(samples, "wide_gauge,,1,25\nwide_gauge,,57.5,40\n")
+      == refused_as_whole_gauge(3, "57.5", "56.5")
+  })
+}
+
+test "a gauge limit has to be less than half of --gauge, and no other limit does" with scenarios {
+  with_tool(() => {
+    options = "--direction up --gauge 36"
+    expect run_on("0,36,0\n10,35.2,0\n", "wide_gauge,,1,25\nnarrow_gauge,,18,0\n", options)
+      == refused_as_whole_gauge(3, "18", "36")
+
+    table_rows = "wide_gauge,,1,25\nwide_gauge,,17.9999,0\ncant,,30,0\ntwist,10,30,0\n"
+    expected = """
+      Survey         10.0000 Main to 10.0038 Main, 20 ft, mileposts going up
+      Samples        3, spaced 10 ft
+      Nominal gauge  36 in
+      Checked        wide gauge, cant, 10 ft twist
+      NOT CHECKED    narrow gauge (no limits in the table)
+
+      SPEED LIMITS: 1
+      From          To            Odometer  Length   Speed
+      10.0019 Main  10.0019 Main        10    0 ft  25 mph
+
+      DEFECTS: 1
+      From          To            Odometer  Length  Defect        Worst  Worst at       Speed
+      10.0019 Main  10.0019 Main        10    0 ft  wide gauge  37.2 in  10.0019 Main  25 mph
+
+      UNMEASURED: none
+
+      MILEPOST JUMPS: none
+
+      """
+    expect run_on("0,36,0\n10,37.2,0\n20,36,0\n", table_rows, options)
+      == CommandResult { stdout: expected }
+  })
+}
