@@ -1,6 +1,6 @@
 // The inspector's table, which turns the size of a deviation into a top speed.
 import ./sheet { Problem, Sheet }
-import ./units { Feet, Inches, Length, Mph, feet_text, inches_text }
+import ./units { Feet, Gauge, Inches, Length, Mph, feet_text, inches_text }
 
 pub type Check = wide_gauge | narrow_gauge | cant | twist(Length)
 
@@ -47,6 +47,15 @@ pub proof fn worse_is_never_faster(rule: Rule, smaller: Inches, larger: Inches) 
 pub spec fn has_each_check_once(rules: [Rule]) -> Bool {
   every later, rule in rules {
     every earlier in 0..later { rules[earlier].check != rule.check }
+  }
+}
+
+// Whether each gauge limit is small enough to be a deviation from the nominal gauge.
+pub spec fn has_no_whole_gauge(rules: [Rule], nominal: Gauge) -> Bool {
+  every rule in rules {
+    if rule.check is :wide_gauge | :narrow_gauge {
+      every limit in rule.limits { 2 * limit.over.units < nominal.units }
+    }
   }
 }
 

@@ -1,5 +1,6 @@
 // These tests run the real main on a simulated machine.
 import server/scenarios { CommandResult, run_command, write_file }
+import ./units { Inches }
 
 const example_survey: [u8] = embed "../example/survey.csv"
 const example_limits: [u8] = embed "../example/limits.csv"
@@ -212,5 +213,43 @@ test "a gauge limit has to be less than half of --gauge, and no other limit does
       """
     expect run_on("0,36,0\n10,37.2,0\n20,36,0\n", table_rows, options)
       == CommandResult { stdout: expected }
+  })
+}
+
+type AnyCheck = wide_gauge | narrow_gauge | cant | twist
+
+// Sizes of a limit, for a nominal gauge whose half may have more places than a file can give.
+type Over = zero | just_under_half | half | whole | largest
+
+fn Over.inches(self, nominal: Gauge) -> Inches {
+  match self {
+    :zero => 0
+    :just_under_half => Inches.units(nominal.units.ceil_div(2) - 1)
+    :half => Inches.units(nominal.units.ceil_div(2))
+    :whole => nominal
+    :largest => Inches.units(Int.max_value())
+  }
+}
+
+test "a table is refused at its first gauge limit of half the nominal gauge or more" (
+  nominal: Gauge,
+  first: (AnyCheck, Over),
+  others: List<(AnyCheck, Over)>,
+) with scenarios {
+  // No row is there twice, and all have one speed, so that none conflict.
+  rows = Set.of(([first] + others).map(((check, over)) => (check, over.inches(nominal)))).keys()
+  lines =
+    rows.map(((check, over)) => "{check.name},{if check is :twist { "10" } else { "" }},{over},0\n")
+  too_large = rows.find_where(((check, over)) => {
+    check is :wide_gauge | :narrow_gauge and over > Over.just_under_half.inches(nominal)
+  })
+
+  with_tool(() => {
+    outcome = run_on("0,56.5,0\n", lines.join(""), "--direction up --gauge {nominal}")
+    if too_large is some(at) {
+      expect outcome == refused_as_whole_gauge(at + 2, "{rows[at].1}", units.inches_text(nominal))
+    } else {
+      expect outcome.exit_code == 0 and outcome.stderr == ""
+    }
   })
 }

@@ -9,6 +9,9 @@ import ./units { Gauge, Mph, Span, feet_text, inches_text }
 import ./zones { Zone }
 
 pub fn write(survey: Survey, rules: [Rule], nominal: Gauge, route: Route, found: Findings) -> Text {
+  // A limit that is a whole gauge would find nothing, and bad track would be reported as good.
+  proved require limits.has_no_whole_gauge(rules, nominal)
+
   parts = [
     heading(survey, rules, nominal, route),
     speed_limits(found.zones, route),
