@@ -17,6 +17,7 @@
 5. Where defects overlap, the lowest speed governs.
 6. A milepost jump never lengthens or splits a defect.
 7. A crew can always tell which of two repeated mileposts is meant.
+8. No report is made from a table with a gauge limit of half the nominal gauge or more.
 
 ## Other rules
 - Each check makes its own defects, so wide gauge followed at once by narrow gauge is two. Cant that flips from one rail to the other while over the limit is one.

@@ -70,6 +70,8 @@ All three are CSV in UTF-8 with a header, as in example/. Other columns are igno
 | `cant` | The cant, on either rail. |
 | `twist` | The change in cant over `length_ft`. A table may have several lengths. |
 
+A gauge limit is measured from the nominal gauge, so where a rule book says 57.5 in on standard gauge, write 1. A table is refused if a `wide_gauge` or `narrow_gauge` row has an `over_in` of half the nominal gauge or more.
+
 **The mileposts** have `section`, `from_mp` and `to_mp`. List the line's sections in their order along the track, each with its own name and with rising mileposts. Start a new one wherever the numbers jump or repeat. In the example, West's 12.5 is the same spot as Bypass's 12.45. A line that was never rerouted has one row.
 
 ## How sure it is

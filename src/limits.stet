@@ -60,14 +60,23 @@ pub spec fn has_no_whole_gauge(rules: [Rule], nominal: Gauge) -> Bool {
 }
 
 // Returns a rule for each check that the table names, in the order that it first names them.
-pub fn parse(text: Str) -> List<Rule> {
+pub fn parse(text: Str, nominal: Gauge) -> List<Rule> {
   claim if succeeds { has_each_check_once(result) }
+  claim if succeeds { has_no_whole_gauge(result, nominal) }
 
   var rows = sheet.open(text, ["check", "length_ft", "over_in", "speed_mph"])
   var by_check = Map<Check, List<Limit>>()
   while rows.next() {
     check = check_in(rows)
     limit = limit_in(rows)
+    if is_whole_gauge(check, limit.over, nominal) {
+      fail rows.bad_cell(
+        "over_in",
+        "less than half the nominal gauge of {inches_text(nominal)} in, since it is measured from "
+          + "the nominal gauge",
+      )
+    }
+
     edit earlier = by_check.get_or_insert(check, [])
     if earlier.first_where(other => conflict(other, limit)) is some(other) {
       fail rows.problem(
@@ -82,6 +91,12 @@ pub fn parse(text: Str) -> List<Rule> {
 
   if by_check.is_empty() { fail Problem { message: "there are no limits" } }
   by_check.map((check, limits) => Rule { check, limits })
+}
+
+// Rule books give gauge limits as whole gauges, and one that was copied as it is would find
+// nothing. `over` may be too large to double.
+fn is_whole_gauge(check: Check, over: Inches, nominal: Gauge) -> Bool {
+  check is :wide_gauge | :narrow_gauge and over >= nominal - over
 }
 
 // Such a pair is likely to be a typing mistake, which could hide a limit.

@@ -1,4 +1,4 @@
-fn with_header(rows: Str) -> List<Rule> { parse("check,length_ft,over_in,speed_mph\n{rows}") }
+fn with_header(rows: Str) -> List<Rule> { parse("check,length_ft,over_in,speed_mph\n{rows}", 56.5) }
 
 // The line and message with which these rows are refused.
 fn refusal(rows: Str) -> Text {

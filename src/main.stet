@@ -44,7 +44,7 @@ fn load<T: Owned>(file: cli.File, parse: fn(Str) -> T fails sheet.Problem) -> T 
 }
 
 fn make_report(options: Options) -> Text {
-  rules = load(options.limits, text => limits.parse(text))
+  rules = load(options.limits, text => limits.parse(text, options.gauge))
   line = load(options.mileposts, text => mileposts.parse(text))
   measured = load(options.survey, text => survey.parse(text, options.spacing))
   start = Start { milepost: options.start, section: options.section, direction: options.direction }
