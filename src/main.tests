@@ -253,3 +253,59 @@ test "a table is refused at its first gauge limit of half the nominal gauge or m
     }
   })
 }
+
+// All 3 inches of this rise could lie within 3 ft.
+const sudden_rise = "0,56.5,0\n10,56.5,0\n20,56.5,3\n30,56.5,3\n"
+
+test "the report warns of a twist that the samples can't show" with scenarios {
+  expected = """
+    Survey         10.0000 Main to 10.0057 Main, 30 ft, mileposts going up
+    Samples        4, spaced 10 ft
+    Nominal gauge  56.5 in
+    Checked        3 ft twist
+    NOT CHECKED    wide gauge, narrow gauge, cant (no limits in the table)
+    WARNING        3 ft twist is shorter than --spacing, so it may be worse than the samples show
+
+    SPEED LIMITS: none
+
+    DEFECTS: none
+
+    UNMEASURED: none
+
+    MILEPOST JUMPS: none
+
+    """
+  with_tool(() => {
+    expect run_on(sudden_rise, "twist,3,1,10\n") == CommandResult { stdout: expected }
+  })
+}
+
+test "each short twist gets one warning, and is still checked" with scenarios {
+  expected = """
+    Survey         10.0000 Main to 10.0057 Main, 30 ft, mileposts going up
+    Samples        4, spaced 10 ft
+    Nominal gauge  56.5 in
+    Checked        5 ft twist, 10 ft twist, 3 ft twist
+    NOT CHECKED    wide gauge, narrow gauge, cant (no limits in the table)
+    WARNING        5 ft twist is shorter than --spacing, so it may be worse than the samples show
+    WARNING        3 ft twist is shorter than --spacing, so it may be worse than the samples show
+
+    SPEED LIMITS: 1
+    From          To            Odometer  Length   Speed
+    10.0019 Main  10.0038 Main        10   10 ft  25 mph
+
+    DEFECTS: 2
+    From          To            Odometer  Length  Defect        Worst  Worst at       Speed
+    10.0019 Main  10.0038 Main        10   10 ft  5 ft twist   1.5 in  10.0028 Main  25 mph
+    10.0019 Main  10.0038 Main        10   10 ft  10 ft twist    3 in  10.0038 Main  40 mph
+
+    UNMEASURED: none
+
+    MILEPOST JUMPS: none
+
+    """
+  with_tool(() => {
+    expect run_on(sudden_rise, "twist,5,1,25\ntwist,10,2,40\ntwist,3,1,10\ntwist,5,2,10\n")
+      == CommandResult { stdout: expected }
+  })
+}
