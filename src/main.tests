@@ -1,6 +1,6 @@
 // These tests run the real main on a simulated machine.
 import server/scenarios { CommandResult, run_command, write_file }
-import ./units { Inches }
+import ./units { Feet, Inches }
 
 const example_survey: [u8] = embed "../example/survey.csv"
 const example_limits: [u8] = embed "../example/limits.csv"
@@ -307,5 +307,28 @@ test "each short twist gets one warning, and is still checked" with scenarios {
   with_tool(() => {
     expect run_on(sudden_rise, "twist,5,1,25\ntwist,10,2,40\ntwist,3,1,10\ntwist,5,2,10\n")
       == CommandResult { stdout: expected }
+  })
+}
+
+// How much longer than the spacing a twist is, in thousandths of a foot.
+type Excess = Int where -3 <= it <= 3
+
+// The model's spacing leaves room for just one shorter twist, and never varies.
+test "the twists that are warned of are those shorter than the spacing, in the table's order" (
+  spacing: Length,
+  excesses: List<Excess>,
+) with scenarios {
+  lengths = Set.of(excesses).keys().filter_map(by => Length.of(Feet.units(spacing.units + by)))
+  rows = lengths.map(length => "twist,{length},1,10\n")
+  with_tool(() => {
+    write_file("survey.csv", "distance_ft,gauge_in,cant_in\n0,56.5,0\n")
+    write_file("limits.csv", "check,length_ft,over_in,speed_mph\ncant,,1,10\n{rows.join("")}")
+    outcome = run_with("--start 1 --direction up --spacing {spacing}")
+    warned = outcome.stdout.lines().filter_map(line => {
+      Feet.read((try line.strip_prefix("WARNING        ")).cut_text(" ft twist is shorter").0)
+    })
+
+    expect outcome.exit_code == 0
+    expect warned == lengths.filter(length => length < spacing)
   })
 }

@@ -277,6 +277,34 @@ fn jump_rows(laid: Laid) -> List<Text> {
 
 fn ticks_on(piece: Piece) -> Set<Int> { Set.of(List.filled_by(piece.ticks, k => piece.low + k)) }
 
+fn warning_lines(points: [Point], limits: [Row]) -> List<Text> {
+  var doubts = List<Text>()
+
+  // Two early steps together are no gap, so the row between them could be dropped unnoticed.
+  steps = List.filled_by(points.size - 1, k => points[k + 1].tick - points[k].tick)
+  if steps.count(step => step < spacing) > steps.count(step => step >= spacing) {
+    doubts.push("most samples are closer than --spacing, so missing rows may go unnoticed")
+  }
+
+  for kind in kinds_in(limits) {
+    if 0 < kind.behind() < spacing {
+      doubts.push(
+        "{kind.title()} is shorter than --spacing, so it may be worse than the samples show"
+      )
+    }
+  }
+
+  doubts.map(doubt => "WARNING        {doubt}")
+}
+
+// All that the heading has after it says what was and wasn't checked.
+fn end_of_heading(report: Str) -> List<Text> {
+  report.cut_text("\n\n").0
+    .lines()[4..]
+    .filter(line => not line.starts_with("NOT CHECKED"))
+    .map(line => "{line}")
+}
+
 // The rows of one of the report's tables, with single spaces.
 fn rows_of(report: Str, title: Str) -> List<Text> {
   for part in report.split_text("\n\n") {
@@ -361,6 +389,7 @@ fn expect_models_report(samples: [Drawn], limits: [Row], trip: Trip) {
 
   ends = "{place(0, laid)} to {place(laid.last_tick, laid)}, {feet(laid.last_tick)} ft"
   expect report.starts_with("Survey         {ends}, mileposts going {direction(laid)}\n")
+  expect end_of_heading(report) == warning_lines(points, limits)
 
   all = model_defects(points, limits)
   expect rows_of(report, "DEFECTS") == all.map(found => defect_row(found, laid))
