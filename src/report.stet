@@ -5,7 +5,7 @@ import ./inspection { Findings, Missing, Unmeasured }
 import ./limits { Check, Rule }
 import ./route { Route }
 import ./survey { Survey }
-import ./units { Gauge, Mph, Span, feet_text, inches_text }
+import ./units { Gauge, Length, Mph, Span, feet_text, inches_text }
 import ./zones { Zone }
 
 pub fn write(survey: Survey, rules: [Rule], nominal: Gauge, route: Route, found: Findings) -> Text {
@@ -38,14 +38,36 @@ fn heading(survey: Survey, rules: [Rule], nominal: Gauge, route: Route) -> Text 
     rows.push(["NOT CHECKED", "{skipped.join(", ")} (no limits in the table)"])
   }
 
-  if survey.is_denser_than_spacing() {
-    rows.push([
-      "WARNING",
-      "most samples are closer than --spacing, so missing rows may go unnoticed",
-    ])
-  }
+  for warning in warnings(survey, rules) { rows.push(["WARNING", warning_text(warning)]) }
 
   unicode.format_table(rows, [])
+}
+
+// A reason that the track may be worse than the report says.
+type Warning = dense_samples | short_twist(Length)
+
+fn warnings(survey: Survey, rules: [Rule]) -> List<Warning> {
+  claim every rule in rules {
+    if rule.check is :twist(length) {
+      result.has(:short_twist(length)) == (length < survey.spacing)
+    }
+  }
+
+  var found = List<Warning>()
+  if survey.is_denser_than_spacing() { found.push(:dense_samples) }
+  for rule in rules {
+    if rule.check is :twist(length) and length < survey.spacing { found.push(:short_twist(length)) }
+  }
+
+  found
+}
+
+fn warning_text(warning: Warning) -> Text {
+  match warning {
+    :dense_samples => "most samples are closer than --spacing, so missing rows may go unnoticed"
+    :short_twist(length) => "{Check.twist(length).title()} is shorter than --spacing, "
+      + "so it may be worse than the samples show"
+  }
 }
 
 fn not_checked(rules: [Rule]) -> List<Text> {
