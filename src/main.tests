@@ -332,3 +332,91 @@ test "the twists that are warned of are those shorter than the spacing, in the t
     expect warned == lengths.filter(length => length < spacing)
   })
 }
+
+// The last cant was 3.9, which calls for STOP.
+test "the report warns of a survey that was cut off inside its last number" with scenarios {
+  expected = """
+    Survey         10.0000 Main to 10.0057 Main, 30 ft, mileposts going up
+    Samples        4, spaced 10 ft
+    Nominal gauge  56.5 in
+    Checked        cant
+    NOT CHECKED    wide gauge, narrow gauge, twist (no limits in the table)
+    WARNING        the survey doesn't end in a line break, so it may have been cut off
+
+    SPEED LIMITS: none
+
+    DEFECTS: none
+
+    UNMEASURED: none
+
+    MILEPOST JUMPS: none
+
+    """
+  with_tool(() => {
+    expect run_on("0,56.5,0\n10,56.5,0\n20,56.5,2\n30,56.5,3", "cant,,3,0\n")
+      == CommandResult { stdout: expected }
+  })
+}
+
+test "CR LF is a line break, and the limits and mileposts needn't end in one" with scenarios {
+  expected = """
+    Survey         10.0000 Main to 10.0057 Main, 30 ft, mileposts going up
+    Samples        4, spaced 10 ft
+    Nominal gauge  56.5 in
+    Checked        cant
+    NOT CHECKED    wide gauge, narrow gauge, twist (no limits in the table)
+
+    SPEED LIMITS: 1
+    From          To            Odometer  Length  Speed
+    10.0057 Main  10.0057 Main        30    0 ft   STOP
+
+    DEFECTS: 1
+    From          To            Odometer  Length  Defect   Worst  Worst at      Speed
+    10.0057 Main  10.0057 Main        30    0 ft  cant    3.9 in  10.0057 Main   STOP
+
+    UNMEASURED: none
+
+    MILEPOST JUMPS: none
+
+    """
+  samples = "0,56.5,0\r\n10,56.5,0\r\n20,56.5,2\r\n30,56.5,3.9\r\n"
+  with_tool(() => {
+    write_file("survey.csv", "distance_ft,gauge_in,cant_in\r\n{samples}")
+    write_file("limits.csv", "check,length_ft,over_in,speed_mph\ncant,,3,0")
+    write_file("mileposts.csv", "section,from_mp,to_mp\nMain,0,100")
+    expect run_with("--start 10 --direction up --spacing 10") == CommandResult { stdout: expected }
+  })
+}
+
+test "warnings come last in the heading, in a fixed order" with scenarios {
+  expected = """
+    Survey         10.0000 Main to 9.9985 Main, 8 ft, mileposts going down
+    Samples        5, spaced 10 ft
+    Nominal gauge  56.5 in
+    Checked        wide gauge, 4 ft twist
+    NOT CHECKED    narrow gauge, cant (no limits in the table)
+    WARNING        most samples are closer than --spacing, so missing rows may go unnoticed
+    WARNING        4 ft twist is shorter than --spacing, so it may be worse than the samples show
+    WARNING        the survey doesn't end in a line break, so it may have been cut off
+
+    SPEED LIMITS: 1
+    From         To           Odometer  Length  Speed
+    9.9996 Main  9.9996 Main         2    0 ft   STOP
+
+    DEFECTS: 1
+    From         To           Odometer  Length  Defect        Worst  Worst at     Speed
+    9.9996 Main  9.9996 Main         2    0 ft  wide gauge  58.1 in  9.9996 Main   STOP
+
+    UNMEASURED: 1
+    From         To           Odometer  Length  Not measured
+    9.9989 Main  9.9985 Main         6    2 ft  cant, twist
+
+    MILEPOST JUMPS: none
+
+    """
+  samples = "0,56.5,0\n2,58.1,0\n4,56.5,0\n6,56.5,0\n8,56.5,"
+  with_tool(() => {
+    expect run_on(samples, "wide_gauge,,1.5,0\ntwist,4,1,10\n", "--direction down")
+      == CommandResult { stdout: expected }
+  })
+}
