@@ -420,3 +420,26 @@ test "warnings come last in the heading, in a fixed order" with scenarios {
       == CommandResult { stdout: expected }
   })
 }
+
+test "a survey that is cut anywhere inside a line is refused or warned of" with scenarios {
+  last_columns = each(["cant_in", "0", "-3.95", "NaN"], ["cant_in,note", `0,"a, b"`, "3.9,", "1,é"])
+  first_columns = ["distance_ft,gauge_in", "0,56.5", "10,", "20,58.25"]
+  line_break = each("\n", "\r\n")
+  var before = ""
+  with_tool(() => {
+    for at, start in first_columns {
+      line = "{start},{last_columns[at]}{line_break}"
+      for size in 1..line.size {
+        write_file("survey.csv", concat([before, line.bytes[..size]]))
+        outcome = run_with(usual)
+        if outcome.exit_code == 0 {
+          expect outcome.stdout.contains("WARNING        the survey doesn't end in a line break")
+        } else {
+          expect outcome.exit_code == 2 and outcome.stdout == ""
+        }
+      }
+
+      before += line
+    }
+  })
+}

@@ -64,6 +64,9 @@ data Trip {
 // A trip, with its sections made long enough for a survey.
 data Laid { trip: Trip, pieces: List<Piece>, last_tick: Int }
 
+// Which of the files lack their last line break. That may add a warning, and changes nothing else.
+data Unended { survey: Bool = false, limits: Bool = false, line: Bool = false }
+
 // The checks that the table has, in the order that it first names them.
 fn kinds_in(limits: [Row]) -> List<Kind> { Set.of(limits.map(row => row.kind)).keys() }
 
@@ -277,7 +280,7 @@ fn jump_rows(laid: Laid) -> List<Text> {
 
 fn ticks_on(piece: Piece) -> Set<Int> { Set.of(List.filled_by(piece.ticks, k => piece.low + k)) }
 
-fn warning_lines(points: [Point], limits: [Row]) -> List<Text> {
+fn warning_lines(points: [Point], limits: [Row], unended: Unended) -> List<Text> {
   var doubts = List<Text>()
 
   // Two early steps together are no gap, so the row between them could be dropped unnoticed.
@@ -292,6 +295,10 @@ fn warning_lines(points: [Point], limits: [Row]) -> List<Text> {
         "{kind.title()} is shorter than --spacing, so it may be worse than the samples show"
       )
     }
+  }
+
+  if unended.survey {
+    doubts.push("the survey doesn't end in a line break, so it may have been cut off")
   }
 
   doubts.map(doubt => "WARNING        {doubt}")
@@ -361,15 +368,19 @@ fn points_of(samples: [Drawn]) -> List<Point> {
   points
 }
 
+fn saved(file: Str, is_unended: Bool) -> Str {
+  if is_unended { file.trim_suffix("\n") } else { file }
+}
+
 // What the real command prints.
-fn report_on(points: [Point], limits: [Row], laid: Laid) -> Text {
+fn report_on(points: [Point], limits: [Row], laid: Laid, unended: Unended = Unended {}) -> Text {
   start = place(0, laid).replace(" ", " --section ")
   options = "--gauge 56 --spacing {feet(spacing)} --start {start} --direction {direction(laid)}"
   var report = ""
   scenarios.run(main.main, autostart: false, () => {
-    write_file("s", survey_file(points, laid))
-    write_file("l", limits_file(limits))
-    write_file("m", line_file(laid))
+    write_file("s", saved(survey_file(points, laid), unended.survey))
+    write_file("l", saved(limits_file(limits), unended.limits))
+    write_file("m", saved(line_file(laid), unended.line))
     outcome = run_command("s --limits l --mileposts m {options}")
     expect outcome.exit_code == 0
     report = outcome.stdout
@@ -382,14 +393,19 @@ fn direction(laid: Laid) -> Text {
   if laid.trip.is_up { "up" } else { "down" }
 }
 
-fn expect_models_report(samples: [Drawn], limits: [Row], trip: Trip) {
+fn expect_models_report(
+  samples: [Drawn],
+  limits: [Row],
+  trip: Trip,
+  unended: Unended = Unended {},
+) {
   points = points_of(samples)
   laid = laid_out(trip, points[points.size - 1].tick)
-  report = report_on(points, limits, laid)
+  report = report_on(points, limits, laid, unended)
 
   ends = "{place(0, laid)} to {place(laid.last_tick, laid)}, {feet(laid.last_tick)} ft"
   expect report.starts_with("Survey         {ends}, mileposts going {direction(laid)}\n")
-  expect end_of_heading(report) == warning_lines(points, limits)
+  expect end_of_heading(report) == warning_lines(points, limits, unended)
 
   all = model_defects(points, limits)
   expect rows_of(report, "DEFECTS") == all.map(found => defect_row(found, laid))
@@ -431,8 +447,9 @@ test "the report matches the model for any table" (
   first_row: Row,
   other_rows: List<Row>,
   trip: Trip,
+  unended: Unended,
 ) with scenarios {
-  expect_models_report([first] + others, without_conflicts([first_row] + other_rows), trip)
+  expect_models_report([first] + others, without_conflicts([first_row] + other_rows), trip, unended)
 }
 
 // Generated lists are short and full of holes, so they seldom have room for a long twist. These
