@@ -5,7 +5,6 @@
 - **Is twist taken between the two ends of its length?** It is here, as SPEC.md words it. Some rules (such as "warp") take the largest difference between any two points within the length, which can be more.
 - **How much track does a twist defect cover?** Here, all the track that its readings were taken over, so it starts one twist length before its first over-limit sample, or up to a step before that. Otherwise the speed limit could miss the track that is twisted.
 - **What speed applies on unmeasured track?** SPEC.md gives none, so the report lists the stretch and sets no speed for it. That holds even between two readings that each call for STOP.
-- **Should a survey whose last line has no line break be refused?** It is accepted, as CSV allows. So a file that was cut off inside its last number reads a cant of 3.9 as 3, with no warning. Refusing would catch that, but would also turn away whole files that some programs write.
 - **Should section names that only look alike be refused?** Main with a Latin a and Main with a Cyrillic one are accepted as two names, and a crew couldn't tell them apart. Allowing only ASCII would rule that out, but would refuse accents too.
 
 ## Rules that must always hold
@@ -17,7 +16,7 @@
 6. A milepost jump never lengthens or splits a defect.
 7. A crew can always tell which of two repeated mileposts is meant.
 8. No report is made from a table with a gauge limit of half the nominal gauge or more.
-9. A report always warns of each twist that is shorter than the spacing.
+9. A report always warns of each twist that is shorter than the spacing, and of a survey that doesn't end in a line break.
 10. A warning never changes a defect, a speed limit or an unmeasured stretch.
 
 ## Other rules

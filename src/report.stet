@@ -44,7 +44,7 @@ fn heading(survey: Survey, rules: [Rule], nominal: Gauge, route: Route) -> Text 
 }
 
 // A reason that the track may be worse than the report says.
-type Warning = dense_samples | short_twist(Length)
+type Warning = dense_samples | short_twist(Length) | cut_off
 
 fn warnings(survey: Survey, rules: [Rule]) -> List<Warning> {
   claim every rule in rules {
@@ -53,12 +53,15 @@ fn warnings(survey: Survey, rules: [Rule]) -> List<Warning> {
     }
   }
 
+  claim result.has(:cut_off) == not survey.ends_in_line_break
+
   var found = List<Warning>()
   if survey.is_denser_than_spacing() { found.push(:dense_samples) }
   for rule in rules {
     if rule.check is :twist(length) and length < survey.spacing { found.push(:short_twist(length)) }
   }
 
+  if not survey.ends_in_line_break { found.push(:cut_off) }
   found
 }
 
@@ -67,6 +70,7 @@ fn warning_text(warning: Warning) -> Text {
     :dense_samples => "most samples are closer than --spacing, so missing rows may go unnoticed"
     :short_twist(length) => "{Check.twist(length).title()} is shorter than --spacing, "
       + "so it may be worse than the samples show"
+    :cut_off => "the survey doesn't end in a line break, so it may have been cut off"
   }
 }
 

@@ -5,8 +5,11 @@ import ./units { Cant, Distance, Feet, Gauge, Inches, Length, Span, feet_text }
 // A reading is none where its sensor gave no data.
 pub data Sample { distance: Distance, gauge: Gauge?, cant: Cant? }
 
-// `spacing` is how far apart the car is set to take its samples.
-pub type Survey { pub readonly samples: List<Sample>, pub readonly spacing: Length }
+pub type Survey {
+  pub readonly samples: List<Sample>,
+  pub readonly spacing: Length,           // how far apart the car is set to take its samples
+  pub readonly ends_in_line_break: Bool,  // if the file doesn't, its last row may not be whole
+}
   claim @samples.size > 0
   claim every later in 0..@samples.size {
     every earlier in 0..later { @samples[earlier].distance < @samples[later].distance }
@@ -74,7 +77,7 @@ pub fn parse(text: Str, spacing: Length) -> Survey {
   }
 
   if samples.is_empty() { fail Problem { message: "there are no samples" } }
-  Survey { samples, spacing }
+  Survey { samples, spacing, ends_in_line_break: text.ends_with("\n") }
 }
 
 fn distance_in(row: Sheet) -> Distance {
