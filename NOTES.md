@@ -1,11 +1,7 @@
 # Notes
 
 ## Open questions
-- **Is cant measured from level?** The samples carry no design cant, so the deviation is the size of the cant itself, on either rail. A table for curved track has to allow for its superelevation.
-- **Is twist taken between the two ends of its length?** It is here, as SPEC.md words it. Some rules (such as "warp") take the largest difference between any two points within the length, which can be more.
-- **How much track does a twist defect cover?** Here, all the track that its readings were taken over, so it starts one twist length before its first over-limit sample, or up to a step before that. Otherwise the speed limit could miss the track that is twisted.
-- **What speed applies on unmeasured track?** SPEC.md gives none, so the report lists the stretch and sets no speed for it. That holds even between two readings that each call for STOP.
-- **Should section names that only look alike be refused?** Main with a Latin a and Main with a Cyrillic one are accepted as two names, and a crew couldn't tell them apart. Allowing only ASCII would rule that out, but would refuse accents too.
+None.
 
 ## Rules that must always hold
 1. Every over-limit reading is in a defect, whose speed is no higher than the table allows for that reading.

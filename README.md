@@ -54,8 +54,8 @@ It exits with 0 after a report, whatever that found, with 2 if a file or an opti
 - **SPEED LIMITS** is what governs: the lowest speed of the defects on each piece of track. DEFECTS gives each defect's own speed.
 - Each milepost comes with its section's name, so 12.4727 West and 12.4727 Bypass can't be confused.
 - Odometer is the survey's distance at the start of the row. Lengths come from it, and not from mileposts.
-- A defect reaches from its first over-limit sample to its last, so one sample has a length of 0. A twist defect also covers the length of twist before its first sample, and up to a step more if the samples don't fit that length evenly.
-- **UNMEASURED** track has no speed set, and is not known to be good. It includes twist where the cant lasted for less than the twist's length.
+- A defect reaches from its first over-limit sample to its last, so one sample has a length of 0. A twist defect covers all the track that it was measured over. That adds the length of twist before its first sample, and up to a step more if the samples don't fit that length evenly.
+- **UNMEASURED** track has no speed set, and is not known to be good. That holds even between two readings that call for STOP, so its speed is for the inspector to decide. It includes twist where the cant lasted for less than the twist's length.
 
 A **WARNING** at the end of the heading means that the track may be worse than the report says. It changes nothing that is found, and the exit code is still 0. They come in this order:
 1. Most samples are closer than `--spacing`, so missing rows may go unnoticed.
@@ -72,12 +72,12 @@ All three are CSV in UTF-8 with a header, as in example/. Other columns are igno
 | `check` | The deviation |
 |-|-|
 | `wide_gauge`, `narrow_gauge` | How far the gauge is above, or below, the nominal one. |
-| `cant` | The cant, on either rail. |
-| `twist` | The change in cant over `length_ft`. A table may have several lengths. |
+| `cant` | The cant, on either rail, measured from level. There is no design cant, so a table for curved track has to allow for its superelevation. |
+| `twist` | The change in cant between the two ends of `length_ft`. It isn't warp, which is the largest difference between any two points within the length, and can be more. A table may have several lengths. |
 
 A gauge limit is measured from the nominal gauge, so where a rule book says 57.5 in on standard gauge, write 1. A table is refused if a `wide_gauge` or `narrow_gauge` row has an `over_in` of half the nominal gauge or more.
 
-**The mileposts** have `section`, `from_mp` and `to_mp`. List the line's sections in their order along the track, each with its own name and with rising mileposts. Start a new one wherever the numbers jump or repeat. In the example, West's 12.5 is the same spot as Bypass's 12.45. A line that was never rerouted has one row.
+**The mileposts** have `section`, `from_mp` and `to_mp`. List the line's sections in their order along the track, each with its own name and with rising mileposts. Start a new one wherever the numbers jump or repeat. In the example, West's 12.5 is the same spot as Bypass's 12.45. A line that was never rerouted has one row. Names that look alike in different alphabets, such as Main with a Latin a and with a Cyrillic one, are accepted as two names, though a crew couldn't tell them apart.
 
 ## How sure it is
 The proofs start from the samples, limits and sections once they have been read, and end at the lists that the report prints. They cover any run that finishes.
@@ -107,7 +107,7 @@ The proofs start from the samples, limits and sections once they have been read,
 **Only tested:**
 - Reading the files and options, passing them to the proved code, and printing the report.
 - That a length of twist with no sample at either end is never worse than those that are looked at.
-- Matching `--section` to a section's name, and refusing names that look alike.
+- Matching `--section` to a section's name, and refusing names that differ only in case, spaces or invisible characters.
 - The order of the defects, unmeasured stretches and jumps, which of equally bad readings is given, and the joining of equal speed limits.
 - Which section names a place right at a jump, whether a jump is called a repeat, and the warning about `--spacing`.
 - That no input makes it crash. Sizes, ranges and overflow that aren't proved are checked as it runs, and would stop it with no report.
