@@ -104,14 +104,20 @@ The proofs start from the samples, limits and sections once they have been read,
 - Two places that are a foot or more apart never get the same milepost and section.
 - The jumps that are listed are those that the car passed, with the right distance and mileposts.
 
+**Proved of the table and the warnings:**
+- No report is made from a table whose gauge limits, as they were read, include one of half the nominal gauge or more.
+- The list of warnings has each of the table's twists that is shorter than `--spacing`, and none of its others. It has the cut-off warning exactly when the survey was found not to end in a line break.
+- All that is proved above holds with or without a warning.
+
 **Only tested:**
-- Reading the files and options, passing them to the proved code, and printing the report.
+- Reading the files and options, passing them to the proved code, and printing the report. That includes noticing how the survey ends, which line a refusal names, and that a gauge limit under half the nominal gauge is accepted.
 - That a length of twist with no sample at either end is never worse than those that are looked at.
 - Matching `--section` to a section's name, and refusing names that differ only in case, spaces or invisible characters.
 - The order of the defects, unmeasured stretches and jumps, which of equally bad readings is given, and the joining of equal speed limits.
-- Which section names a place right at a jump, whether a jump is called a repeat, and the warning about `--spacing`.
+- Which section names a place right at a jump, and whether a jump is called a repeat.
+- The warning about dense samples, the order of the warnings, and that the report's tables are exactly the same with one as without.
 - That no input makes it crash. Sizes, ranges and overflow that aren't proved are checked as it runs, and would stop it with no report.
 
-Besides examples, all four of the report's tables are compared with a slow model, on generated surveys, tables of limits, lines and odometer readings. All the test data is made up.
+Besides examples, the warnings and all four of the report's tables are compared with a slow model, on generated surveys, tables of limits, lines and odometer readings. All the test data is made up.
 
 The files are held in memory. A 400-mile survey with a sample at each foot took half a second and 210 MB. With a defect every few feet, it took 3 seconds and 1.5 GB.
