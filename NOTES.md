@@ -14,11 +14,18 @@ None.
 8. No report is made from a table with a gauge limit of half the nominal gauge or more.
 9. A report always warns of each twist that is shorter than the spacing, and of a survey that doesn't end in a line break.
 10. A warning never changes a defect, a speed limit or an unmeasured stretch.
+11. A reading is in a cant defect exactly when it is further from its design than the table allows.
+12. Each place has the same design cant, on the same rail, whichever way the car ran and however the mileposts jump or repeat.
+13. Curves never change a gauge, twist or total cant defect, or an unmeasured stretch.
 
 ## Other rules
-- Each check makes its own defects, so wide gauge followed at once by narrow gauge is two. Cant that flips from one rail to the other while over the limit is one.
+- Each check makes its own defects, so wide gauge followed at once by narrow gauge is two. Cant that flips from one side of its design to the other while over the limit is one, and so is total cant that flips from one rail to the other. A curve's points don't split a defect.
 - One sensor's missing data doesn't split the other sensor's defects.
-- Of equally bad readings in a defect, the first is given as its worst.
+- A cant defect's worst reading is the one furthest from its design. Of equally bad readings in a defect, the first is given as its worst.
+- The design cant is taken at each sample's exact place, and not at the rounded milepost that the report gives. It is rounded to the nearest 0.0001 in, with halves away from zero.
+- A curves file with one point, whose cant is 0, is accepted, and means that the whole line is level.
+- A curves file is checked in full, even where it lies beyond the survey, or the table has no `cant` rows.
+- NOT CHECKED only names total cant in a run with `--curves`.
 - Twist is taken over every length that has a sample at either end. If the other end is between two samples, the cant there is taken on the straight line between them, and the twist is rounded up to 0.0001 in.
 - A sample's twist is the worst of the lengths that end at it, or since the sample before it. A defect covers all the lengths of its samples, and its "Worst at" is the far end of the worst one.
 - Two twist defects of one length can overlap, since each covers the track that it was measured over.
@@ -29,5 +36,5 @@ None.
 - A mile is 5,280 ft of travel from `--start`. The odometer isn't corrected for drift, and a long or short mile needs a new section.
 - A survey that runs off an end of the line is refused.
 - A table is refused if it lists a deviation twice for a check, or gives a larger one a higher speed.
-- Section names are compared without regard to case, invisible characters, or the kind and number of spaces between words.
+- Section names are compared without regard to case, invisible characters, or the kind and number of spaces between words. A curve point's section is empty if it has nothing else.
 - A number with too many decimal places is refused, and never rounded. So is a gauge or cant beyond 100 in, or a gauge of 0 or less.
