@@ -73,6 +73,7 @@ All three are CSV in UTF-8 with a header, as in example/. Other columns are igno
 |-|-|
 | `wide_gauge`, `narrow_gauge` | How far the gauge is above, or below, the nominal one. |
 | `cant` | The cant, on either rail, measured from level. There is no design cant, so a table for curved track has to allow for its superelevation. |
+| `total_cant` | The cant, on either rail, measured from level. Under UNMEASURED, "cant, twist" covers it. |
 | `twist` | The change in cant between the two ends of `length_ft`. It isn't warp, which is the largest difference between any two points within the length, and can be more. A table may have several lengths. |
 
 A gauge limit is measured from the nominal gauge, so where a rule book says 57.5 in on standard gauge, write 1. A table is refused if a `wide_gauge` or `narrow_gauge` row has an `over_in` of half the nominal gauge or more.

@@ -17,7 +17,7 @@ pub data Defect { check: Check, run: Run, span: Span, worst: Reading, speed: Mph
 pub spec fn is_measured_at(survey: Survey, at: Int, check: Check) -> Bool {
   0 <= at < survey.samples.size and match check {
     :wide_gauge | :narrow_gauge => survey.samples[at].gauge is not none
-    :cant => survey.samples[at].cant is not none
+    :cant | :total_cant => survey.samples[at].cant is not none
     :twist(length) => twist.is_measured_before(survey, at, length)
   }
 }
@@ -35,7 +35,7 @@ pub spec fn Reading.is_taken_at(
   match check {
     :wide_gauge => is_here and sample.gauge == @value and nominal + @deviation == @value
     :narrow_gauge => is_here and sample.gauge == @value and nominal - @deviation == @value
-    :cant => is_here and sample.cant == @value and @deviation == max(@value, -@value)
+    :cant | :total_cant => is_here and sample.cant == @value and @deviation == max(@value, -@value)
     :twist(length) => @deviation == @value
       and Twist { size: @value, end: @at, from: @from }.is_at(survey, at, length)
   }
@@ -69,7 +69,8 @@ pub fn readings(survey: Survey, check: Check, nominal: Gauge) -> List<Reading?> 
       samples.map(sample => sample.gauge.map(gauge => taken_at(sample, gauge, gauge - nominal)))
     :narrow_gauge =>
       samples.map(sample => sample.gauge.map(gauge => taken_at(sample, gauge, nominal - gauge)))
-    :cant => samples.map(sample => sample.cant.map(cant => taken_at(sample, cant, cant.abs())))
+    :cant | :total_cant =>
+      samples.map(sample => sample.cant.map(cant => taken_at(sample, cant, cant.abs())))
     :twist(length) =>
       twist.readings(survey, length).map(found => found.map(worst => of_twist(worst)))
   }
@@ -229,7 +230,7 @@ pub proof fn lies_on_measured_track(defect: Defect, survey: Survey, rule: Rule, 
   require is_defect_of(defect, survey, rule, readings(survey, rule.check, nominal))
   claim match defect.check {
     :wide_gauge | :narrow_gauge => gaps.is_measured(defect.span, survey, survey.has_gauge())
-    :cant | :twist(_) => gaps.is_measured(defect.span, survey, survey.has_cant())
+    :cant | :total_cant | :twist(_) => gaps.is_measured(defect.span, survey, survey.has_cant())
   }
 
   run = defect.run
@@ -238,7 +239,7 @@ pub proof fn lies_on_measured_track(defect: Defect, survey: Survey, rule: Rule, 
   // Each check's run is unbroken in its own sensor's data.
   match rule.check {
     :wide_gauge | :narrow_gauge => { prove gaps.is_unbroken(survey, survey.has_gauge(), run) }
-    :cant => { prove gaps.is_unbroken(survey, survey.has_cant(), run) }
+    :cant | :total_cant => { prove gaps.is_unbroken(survey, survey.has_cant(), run) }
     :twist(length) => {
       prove gaps.is_unbroken(survey, survey.has_cant(), run)
       prove every first in 0..run.first {

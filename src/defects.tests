@@ -27,8 +27,8 @@ test "the worst narrow gauge is the smallest" {
   expect found(:narrow_gauge, "0,54.5, 1,53, 2,59,") == "0-1, 53 at 1, 10 mph"
 }
 
-test "cant counts on either rail" {
-  expect found(:cant, "0,,1.5 1,,-2.5 2,,-1") == "0-1, -2.5 at 1, 10 mph"
+test "cant and total cant count on either rail" {
+  expect found(each(:cant, :total_cant), "0,,1.5 1,,-2.5 2,,-1") == "0-1, -2.5 at 1, 10 mph"
 }
 
 test "an empty cell or a missing row splits a defect" {

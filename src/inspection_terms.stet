@@ -56,7 +56,7 @@ spec fn is_out_by(over: Inches, sample: Sample, check: Check, nominal: Gauge) ->
   match check {
     :wide_gauge => sample.gauge is some(gauge) and gauge > nominal + over
     :narrow_gauge => sample.gauge is some(gauge) and gauge < nominal - over
-    :cant => sample.cant is some(cant) and (cant > over or cant < -over)
+    :cant | :total_cant => sample.cant is some(cant) and (cant > over or cant < -over)
     :twist(_) => false
   }
 }
@@ -170,7 +170,7 @@ pub spec fn Unmeasured.is_true_of(self, survey: Survey) -> Bool {
 pub spec fn Missing.affects(self, check: Check) -> Bool {
   match self {
     :gauge => check is :wide_gauge | :narrow_gauge
-    :cant => check is :cant | :twist(_)
+    :cant => check is :cant | :total_cant | :twist(_)
     :twist(length) => check is :twist(checked) and checked == length
   }
 }

@@ -2,13 +2,14 @@
 import ./sheet { Problem, Sheet }
 import ./units { Feet, Gauge, Inches, Length, Mph, feet_text, inches_text }
 
-pub type Check = wide_gauge | narrow_gauge | cant | twist(Length)
+pub type Check = wide_gauge | narrow_gauge | cant | total_cant | twist(Length)
 
 pub fn Check.title(self) -> Text {
   match self {
     :wide_gauge => "wide gauge"
     :narrow_gauge => "narrow gauge"
     :cant => "cant"
+    :total_cant => "total cant"
     :twist(length) => "{feet_text(length)} ft twist"
   }
 }
@@ -109,8 +110,9 @@ fn check_in(row: Sheet) -> Check {
     "wide_gauge" => :wide_gauge
     "narrow_gauge" => :narrow_gauge
     "cant" => :cant
+    "total_cant" => :total_cant
     "twist" => return :twist(length_in(row))
-    else => fail row.bad_cell("check", "wide_gauge, narrow_gauge, cant or twist")
+    else => fail row.bad_cell("check", "wide_gauge, narrow_gauge, cant, total_cant or twist")
   }
 
   if not row.cell("length_ft").is_empty() {

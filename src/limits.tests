@@ -30,9 +30,10 @@ test "rows that contradict each other are refused" {
 
 test "a bad cell is refused" {
   expect refusal("gage,,1,60")
-    == `2: check is "gage", but must be wide_gauge, narrow_gauge, cant or twist`
+    == `2: check is "gage", but must be wide_gauge, narrow_gauge, cant, total_cant or twist`
   expect refusal("cant,62,1,60")
     == `2: length_ft is "62", but must be empty, since only twist has a length`
+  expect refusal("total_cant,62,1,60").starts_with(`2: length_ft is "62"`)
   expect refusal("twist,,1,60").starts_with(`2: length_ft is ""`)
   expect refusal("twist,0,1,60").starts_with(`2: length_ft is "0"`)
   expect refusal("narrow_gauge,,-0.5,60") == `2: over_in is "-0.5", but must be 0 or more`

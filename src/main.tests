@@ -216,7 +216,7 @@ test "a gauge limit has to be less than half of --gauge, and no other limit does
   })
 }
 
-type AnyCheck = wide_gauge | narrow_gauge | cant | twist
+type AnyCheck = wide_gauge | narrow_gauge | cant | total_cant | twist
 
 // Sizes of a limit, for a nominal gauge whose half may have more places than a file can give.
 type Over = zero | just_under_half | half | whole | largest
@@ -441,5 +441,33 @@ test "a survey that is cut anywhere inside a line is refused or warned of" with 
 
       before += line
     }
+  })
+}
+
+test "total cant is measured from level, on either rail, with no curves" with scenarios {
+  expected = """
+    Survey         10.0000 Main to 10.0076 Main, 40 ft, mileposts going up
+    Samples        5, spaced 10 ft
+    Nominal gauge  56.5 in
+    Checked        total cant
+    NOT CHECKED    wide gauge, narrow gauge, cant, twist (no limits in the table)
+
+    SPEED LIMITS: 1
+    From          To            Odometer  Length  Speed
+    10.0038 Main  10.0057 Main        20   10 ft   STOP
+
+    DEFECTS: 1
+    From          To            Odometer  Length  Defect         Worst  Worst at      Speed
+    10.0038 Main  10.0057 Main        20   10 ft  total cant  -7.25 in  10.0038 Main   STOP
+
+    UNMEASURED: none
+
+    MILEPOST JUMPS: none
+
+    """
+  samples = "0,56.5,0\n10,56.5,-6.5\n20,56.5,-7.25\n30,56.5,7\n40,56.5,0\n"
+  with_tool(() => {
+    expect run_on(samples, "total_cant,,6.5,25\ntotal_cant,,7,0\n")
+      == CommandResult { stdout: expected }
   })
 }

@@ -20,7 +20,7 @@ data Drawn { step: Step, gauge: Offset?, cant: Offset? }
 data Point { tick: Int, gauge: Offset?, cant: Offset? }
 
 type TwistTicks = Int where 1 <= it <= 7
-type Kind = wide | narrow | cant | twist(TwistTicks)
+type Kind = wide | narrow | cant | total | twist(TwistTicks)
 
 fn Kind.behind(self) -> Int {
   if self is :twist(ticks) { ticks } else { 0 }
@@ -31,6 +31,7 @@ fn Kind.title(self) -> Text {
     :wide => "wide gauge"
     :narrow => "narrow gauge"
     :cant => "cant"
+    :total => "total cant"
     :twist(ticks) => "{feet(ticks)} ft twist"
   }
 }
@@ -113,7 +114,7 @@ fn deviation(points: [Point], point: Point, tick: Int, kind: Kind) -> Int? {
   match kind {
     :wide => 6 * (try point.gauge)
     :narrow => -6 * (try point.gauge)
-    :cant => 6 * (try point.cant).abs()
+    :cant | :total => 6 * (try point.cant).abs()
     :twist(length) => try twist_from(points, tick - length, length)
   }
 }
@@ -201,7 +202,7 @@ fn speed_cell(speed: Int) -> Text {
 fn defect_row(found: Found, laid: Laid) -> Text {
   worst = match found.kind {
     :wide | :narrow => "{56 + (found.worst.gauge else panic("it was measured"))}"
-    :cant => "{found.worst.cant else panic("it was measured")}"
+    :cant | :total => "{found.worst.cant else panic("it was measured")}"
     :twist(_) => "{found.taken.sixths / 6}{["", ".1667", ".3334", ".5", ".6667", ".8334"][found.taken.sixths % 6]}"
   }
 
@@ -341,6 +342,7 @@ fn limits_file(limits: [Row]) -> Text {
     :wide => "wide_gauge,,{row.over},{row.speed}\n"
     :narrow => "narrow_gauge,,{row.over},{row.speed}\n"
     :cant => "cant,,{row.over},{row.speed}\n"
+    :total => "total_cant,,{row.over},{row.speed}\n"
     :twist(ticks) => "twist,{feet(ticks)},{row.over},{row.speed}\n"
   })
 
@@ -474,6 +476,7 @@ test "the report matches the model on a long survey" (seed: u64, trip: Trip) wit
     Row { kind: :twist(7), over: 2, speed: 25 },
     Row { kind: :narrow, over: 2, speed: 0 },
     Row { kind: :twist(1), over: 1, speed: 40 },
+    Row { kind: :total, over: 2, speed: 10 },
     Row { kind: :twist(7), over: 3, speed: 0 },
   ]
 
