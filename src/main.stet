@@ -6,7 +6,7 @@ import ./inspection
 import ./limits
 import ./mileposts { Direction, Milepost }
 import ./report
-import ./route { Route, Start }
+import ./route { Route, Spot }
 import ./sheet
 import ./survey
 import ./units { Gauge, Length, Span }
@@ -47,8 +47,9 @@ fn make_report(options: Options) -> Text {
   rules = load(options.limits, text => limits.parse(text, options.gauge))
   line = load(options.mileposts, text => mileposts.parse(text))
   measured = load(options.survey, text => survey.parse(text, options.spacing))
-  start = Start { milepost: options.start, section: options.section, direction: options.direction }
-  path = Route(line, start, Span { from: measured.start(), to: measured.end() }) catch misfit {
+  start = Spot { milepost: options.start, section: options.section }
+  traveled = Span { from: measured.start(), to: measured.end() }
+  path = Route(line, start, options.direction, traveled) catch misfit {
     fail Refusal { message: misfit.message }
   }
 

@@ -2,15 +2,15 @@
 import ./mileposts { Direction, Line, Milepost, Place, Section }
 import ./units { Distance, Feet, Span, feet_text }
 
-// Where the first sample was taken, and which way the car went from there.
-pub data Start { milepost: Milepost, section: Text?, direction: Direction }
+// A place as the user gives it, who may leave out its section.
+pub data Spot { milepost: Milepost, section: Text? }
 
-spec fn Start.could_be_on(self, section: Section) -> Bool {
+spec fn Spot.could_be_on(self, section: Section) -> Bool {
   is_named(section, @section) and section.from <= @milepost <= section.to
 }
 
-// Whether the start can mean this position on the line, and no other.
-pub spec fn Start.is_only_at(self, line: Line, position: Feet) -> Bool {
+// Whether the spot can mean this position on the line, and no other.
+pub spec fn Spot.is_only_at(self, line: Line, position: Feet) -> Bool {
   (any section in line.sections { @could_be_on(section) }) and every section in line.sections {
     if @could_be_on(section) {
       position.units == section.start.units + (@milepost.units - section.from.units) * 528
@@ -23,7 +23,7 @@ pub spec fn fits(line: Line, origin: Feet, direction: Direction, length: Feet) -
   if direction is :up { origin + length <= line.end() } else { length <= origin }
 }
 
-// Why the survey can't be laid on the line, in words for the user.
+// Why a spot or the survey can't be laid on the line, in words for the user.
 pub data Misfit { message: Text }
 
 // `origin` is the first sample's position on the line.
@@ -39,72 +39,75 @@ pub spec fn Route.position_at(self, distance: Feet) -> Feet {
   }
 }
 
-pub fn Route.new(take line: Line, start: Start, traveled: Span) -> Route {
+pub fn Route.new(take line: Line, start: Spot, direction: Direction, traveled: Span) -> Route {
   // The first sample is put where the start says, and only if that can mean just one place.
   claim if succeeds {
     start.is_only_at(old line, result.position_at(traveled.from))
       and result.line == old line
-      and result.direction == start.direction
+      and result.direction == direction
       and result.traveled == traveled
   }
 
   // No such start is refused, unless the survey would run off the line.
   claim every position: Feet {
     if start.is_only_at(old line, position)
-        and fits(old line, position, start.direction, traveled.to - traveled.from) {
+        and fits(old line, position, direction, traveled.to - traveled.from) {
       succeeds
     }
   }
 
-  origin = position_of(line, start)
-  room = if start.direction is :up { line.end() - origin } else { origin }
+  origin = position_of(line, start, "--section")
+  room = if direction is :up { line.end() - origin } else { origin }
   if traveled.length() > room {
     fail Misfit {
       message: "the survey is {feet_text(traveled.length())} ft long, but the line ends "
-        + "{feet_text(room)} ft {start.direction.name} from its start: check --start, --direction "
+        + "{feet_text(room)} ft {direction.name} from its start: check --start, --direction "
         + "and the mileposts file",
     }
   }
 
-  Route { line, origin, direction: start.direction, traveled }
+  Route { line, origin, direction, traveled }
 }
 
-// It never guesses which of two repeated mileposts is meant.
-fn position_of(line: Line, start: Start) -> Feet {
-  claim if succeeds { start.is_only_at(line, result) }
+// It never guesses which of two repeated mileposts is meant. `section_field` is the option or
+// column in which the user can say.
+pub fn position_of(line: Line, spot: Spot, section_field: Str) -> Feet {
+  claim if succeeds { spot.is_only_at(line, result) }
   claim if succeeds { 0 <= result <= line.end() }
   claim every position: Feet {
-    if start.is_only_at(line, position) { succeeds }
+    if spot.is_only_at(line, position) { succeeds }
   }
 
-  named = line.sections.filter(section => is_named(section, start.section))
-  prove every section in line.sections { is_named(section, start.section) == named.has(section) }
+  named = line.sections.filter(section => is_named(section, spot.section))
+  prove every section in line.sections { is_named(section, spot.section) == named.has(section) }
   prove every section in named { line.sections.has(section) }
-  if start.section is some(name) and named.is_empty() {
+  if spot.section is some(name) and named.is_empty() {
     fail Misfit { message: "the line has no section named \"{name}\"" }
   }
 
-  holders = named.filter(section => section.from <= start.milepost <= section.to)
+  holders = named.filter(section => section.from <= spot.milepost <= section.to)
   prove every section in holders {
-    line.sections.has(section) and is_named(section, start.section)
+    line.sections.has(section) and is_named(section, spot.section)
   }
 
   prove every section in line.sections {
-    if is_named(section, start.section) and section.from <= start.milepost <= section.to {
+    if is_named(section, spot.section) and section.from <= spot.milepost <= section.to {
       holders.has(section)
     }
   }
 
   first = holders.first() else fail Misfit {
-    message: "milepost {start.milepost} is not on {start.section else "the line"}",
+    message: "milepost {spot.milepost} is not on {spot.section else "the line"}",
   }
 
   // Sections that meet with no jump both have that milepost, but it is one place.
-  position = first.position_of(start.milepost)
+  position = first.position_of(spot.milepost)
   proof mileposts.sections_are_on_line(line)
-  if holders.any(section => section.position_of(start.milepost) != position) {
+  if holders.any(section => section.position_of(spot.milepost) != position) {
     names = holders.map(section => section.name).join(", ")
-    fail Misfit { message: "milepost {start.milepost} repeats: give --section as one of {names}" }
+    fail Misfit {
+      message: "milepost {spot.milepost} repeats: give {section_field} as one of {names}",
+    }
   }
 
   position

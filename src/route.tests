@@ -3,8 +3,8 @@ const rerouted = "section,from_mp,to_mp\nWest,10,11\nBypass,10.5,11.5\nEast,20,2
 
 // The car's odometer reads 100 at the first sample.
 fn route(milepost: Milepost, section: Text?, direction: Direction, length: Feet) -> Route {
-  start = Start { milepost, section, direction }
-  Route(mileposts.parse(rerouted), start, Span { from: 100, to: 100 + length })
+  start = Spot { milepost, section }
+  Route(mileposts.parse(rerouted), start, direction, Span { from: 100, to: 100 + length })
 }
 
 fn refusal(milepost: Milepost, section: Text?, direction: Direction, length: Feet) -> Text {
@@ -55,8 +55,8 @@ test "a start right at a jump can be given on either side of it" {
 
 test "a section can be named as it looks in the report" {
   line = mileposts.parse("section,from_mp,to_mp\nWest,0,1\nOld\u{a0}Main\u{200b},0,1")
-  start = Start { milepost: 0.5, section: "Old Main", direction: :up }
-  expect Route(line, start, Span { from: 0, to: 0 }).place(0).section == line.sections[1].name
+  start = Spot { milepost: 0.5, section: "Old Main" }
+  expect Route(line, start, :up, Span { from: 0, to: 0 }).place(0).section == line.sections[1].name
 }
 
 test "a start that isn't on the line is refused" {
