@@ -108,6 +108,6 @@ fn name_in(row: Sheet) -> Text {
   name
 }
 
-fn milepost_in(row: Sheet, column: Str) -> Milepost {
+pub fn milepost_in(row: Sheet, column: Str) -> Milepost {
   Milepost.of(row.number<Miles>(column)) else fail row.bad_cell(column, "within 100,000 of 0")
 }
