@@ -1,4 +1,5 @@
-import ./units { feet_text, inches_text }
+import ./mileposts { Milepost }
+import ./units { Span, feet_text, inches_text }
 
 // Mileposts 10.5 to 11 repeat, 11.5 to 20 are skipped, and there is no jump at 21.
 fn rerouted() -> Line {
@@ -60,3 +61,27 @@ test "the first and last points have to be level" {
 }
 
 expect refusal("") == "0: there are no points"
+
+// The design for a car whose odometer reads 100 at this milepost of West.
+fn met_from(milepost: Milepost, direction: Direction, positive_rail: Rail) -> Profile {
+  start = Spot { milepost, section: "West" }
+  path = Route(rerouted(), start, direction, Span { from: 100, to: 100 })
+  as_surveyed(with_header("West,10.9,0 Bypass,10.6,4 Bypass,11,0"), path, positive_rail).profile
+}
+
+test "a ramp runs evenly across a milepost jump" {
+  distances: List<Feet> = [100, 364, 628, 892, 1156, 2212]
+  expect distances.map(at => met_from(10.9, :up, :left).cant_at(at)) == [0, 1, 2, 3, 4, 2]
+}
+
+test "the design is signed as the survey is" {
+  expect met_from(11, :up, :left).cant_at(100) == 2
+  expect met_from(11, :up, :right).cant_at(100) == -2
+  expect met_from(11, :down, :left).cant_at(100) == -2
+  expect met_from(11, :down, :right).cant_at(100) == 2
+}
+
+test "a car that goes down meets the points in reverse" {
+  expect met_from(11, :down, :right).points.map(point => point.at) == [-2540, -428, 628]
+  expect met_from(11, :down, :right).cant_at(364) == 1
+}

@@ -58,6 +58,23 @@ pub fn Profile.cant_at(self, at: Feet) -> Cant {
   on_ramp(at, @points[next - 1], @points[next])
 }
 
+pub proof fn has_one_cant_at(profile: Profile, a: Int, b: Int, at: Int) {
+  require profile.has_cant_at(a, at) and profile.has_cant_at(b, at)
+  claim a == b
+
+  points = profile.points
+  if points.find_where(point => point.at.units >= at) is some(k)
+      and k > 0
+      and at < points[k].at.units {
+    ramp_has_one_cant(a, b, at, points[k - 1], points[k])
+  }
+}
+
+proof fn ramp_has_one_cant(a: Int, b: Int, at: Int, before: Point, after: Point) {
+  require is_on_ramp(a, at, before, after) and is_on_ramp(b, at, before, after)
+  claim a == b
+}
+
 // The whole cant is rounded, and not its rise from one end, so it is the same from either end. On a
 // long line, the products don't fit in an Int.
 fn on_ramp(at: Feet, before: Point, after: Point) -> Cant {
@@ -70,3 +87,10 @@ fn on_ramp(at: Feet, before: Point, after: Point) -> Cant {
   rounded = weighted.div_round(behind + ahead, :half_up) else never
   Inches.units(Int(rounded))
 }
+
+// Looking the way that the car travels.
+pub type Rail = left | right
+
+// The curves as one car met them. The profile is by distance traveled, and is signed as the survey
+// is: its cant is positive where `positive_rail` is higher.
+pub data Curves { profile: Profile, positive_rail: Rail }

@@ -39,6 +39,13 @@ pub spec fn Route.position_at(self, distance: Feet) -> Feet {
   }
 }
 
+// What the odometer reads at a position on the line, or would if the car went that far.
+pub fn Route.distance_at(self, position: Feet) -> Feet {
+  claim @position_at(result) == position
+
+  @traveled.from + if @direction is :up { position - @origin } else { @origin - position }
+}
+
 pub fn Route.new(take line: Line, start: Spot, direction: Direction, traveled: Span) -> Route {
   // The first sample is put where the start says, and only if that can mean just one place.
   claim if succeeds {
