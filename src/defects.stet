@@ -1,10 +1,11 @@
 // Finds the defects for one check. It knows nothing of mileposts, so a jump in them can't lengthen
 // or split a defect.
+import ./design { Design }
 import ./gaps { Run }
 import ./limits { Check, Rule }
 import ./survey { Sample, Survey }
 import ./twist { Twist }
-import ./units { Distance, Gauge, Inches, Mph, Span }
+import ./units { Distance, Inches, Mph, Span }
 
 // A reading, and how far it is from perfect track in the way that its check looks at. It stands for
 // the track from `from` to its sample, which has no length unless it is a twist.
@@ -28,14 +29,17 @@ pub spec fn Reading.is_taken_at(
   survey: Survey,
   at: Int,
   check: Check,
-  nominal: Gauge,
+  design: Design,
 ) -> Bool {
   sample = survey.samples.get(at) else return false
   is_here = @from == sample.distance and @at == sample.distance
   match check {
-    :wide_gauge => is_here and sample.gauge == @value and nominal + @deviation == @value
-    :narrow_gauge => is_here and sample.gauge == @value and nominal - @deviation == @value
-    :cant | :total_cant => is_here and sample.cant == @value and @deviation == max(@value, -@value)
+    :wide_gauge => is_here and sample.gauge == @value and design.gauge + @deviation == @value
+    :narrow_gauge => is_here and sample.gauge == @value and design.gauge - @deviation == @value
+    :cant => is_here
+      and sample.cant == @value
+      and @deviation == max(@value - design.cant_at(@at), design.cant_at(@at) - @value)
+    :total_cant => is_here and sample.cant == @value and @deviation == max(@value, -@value)
     :twist(length) => @deviation == @value
       and Twist { size: @value, end: @at, from: @from }.is_at(survey, at, length)
   }
@@ -53,23 +57,28 @@ pub spec fn are_in_order(readings: [Reading?], survey: Survey) -> Bool {
 }
 
 // What a check reads at each sample, or none where it has no data.
-pub fn readings(survey: Survey, check: Check, nominal: Gauge) -> List<Reading?> {
+pub fn readings(survey: Survey, check: Check, design: Design) -> List<Reading?> {
   claim result.size == survey.samples.size
   claim are_in_order(result, survey)
 
   // No reading is lost, made up or changed.
   claim every at, reading in result { (reading is not none) == is_measured_at(survey, at, check) }
   claim every at, reading in result {
-    if reading is some(taken) { taken.is_taken_at(survey, at, check, nominal) }
+    if reading is some(taken) { taken.is_taken_at(survey, at, check, design) }
   }
 
   samples = survey.samples
   match check {
-    :wide_gauge =>
-      samples.map(sample => sample.gauge.map(gauge => taken_at(sample, gauge, gauge - nominal)))
-    :narrow_gauge =>
-      samples.map(sample => sample.gauge.map(gauge => taken_at(sample, gauge, nominal - gauge)))
-    :cant | :total_cant =>
+    :wide_gauge => samples.map(
+      sample => sample.gauge.map(gauge => taken_at(sample, gauge, gauge - design.gauge))
+    )
+    :narrow_gauge => samples.map(
+      sample => sample.gauge.map(gauge => taken_at(sample, gauge, design.gauge - gauge))
+    )
+    :cant => samples.map(sample => sample.cant.map(cant => {
+      taken_at(sample, cant, (cant - design.cant_at(sample.distance)).abs())
+    }))
+    :total_cant =>
       samples.map(sample => sample.cant.map(cant => taken_at(sample, cant, cant.abs())))
     :twist(length) =>
       twist.readings(survey, length).map(found => found.map(worst => of_twist(worst)))
@@ -226,8 +235,8 @@ fn describe(run: Run, survey: Survey, rule: Rule, readings: [Reading?]) -> Defec
 }
 
 // Its sensor gave data for all the track that a defect covers, with any length of twist behind it.
-pub proof fn lies_on_measured_track(defect: Defect, survey: Survey, rule: Rule, nominal: Gauge) {
-  require is_defect_of(defect, survey, rule, readings(survey, rule.check, nominal))
+pub proof fn lies_on_measured_track(defect: Defect, survey: Survey, rule: Rule, design: Design) {
+  require is_defect_of(defect, survey, rule, readings(survey, rule.check, design))
   claim match defect.check {
     :wide_gauge | :narrow_gauge => gaps.is_measured(defect.span, survey, survey.has_gauge())
     :cant | :total_cant | :twist(_) => gaps.is_measured(defect.span, survey, survey.has_cant())

@@ -1,12 +1,14 @@
+import ./design { Curves, Point, Profile }
 import ./limits { Limit }
 import ./survey
 import ./units { feet_text, inches_text }
 
 // Takes rows of distance,gauge,cant, and limits the speed to 40 over 1 inch, and to 10 over 2.
-fn found(check: Check, rows: Str) -> Text {
+fn found(check: Check, rows: Str, curves: Curves? = none) -> Text {
   track = survey.parse("distance_ft,gauge_in,cant_in\n{rows.replace(" ", "\n")}", 1)
   rule = Rule { check, limits: [Limit { over: 1, speed: 40 }, Limit { over: 2, speed: 10 }] }
-  find(track, rule, readings(track, check, 56)).map(defect => summary(defect)).join("; ")
+  taken = readings(track, check, Design { gauge: 56, curves })
+  find(track, rule, taken).map(defect => summary(defect)).join("; ")
 }
 
 fn summary(defect: Defect) -> Text {
@@ -51,4 +53,31 @@ test "a twist defect is on the same track from either end, and says where its wo
 
 test "a change in cant across missing data is no twist defect" {
   expect found(:twist(2), "0,,0 1,,0 2,,0 3,, 4,,5 5,,5 6,,5") == ""
+}
+
+// The design is 0, 2, 4, 4, 2 and 0 inches, at 0 to 5 ft.
+fn curve() -> Curves {
+  points: List<Point> = [
+    Point { at: 0, cant: 0 },
+    Point { at: 2, cant: 4 },
+    Point { at: 3, cant: 4 },
+    Point { at: 5, cant: 0 },
+  ]
+
+  Curves { profile: Profile(points), positive_rail: :left }
+}
+
+test "a curve within an inch of its design has no cant defect, but its total cant and twist count" {
+  rows = "0,,0 1,,3 2,,4 3,,3 4,,2 5,,-1"
+  expect found(:cant, rows, curve()) == ""
+  expect found(:total_cant, rows, curve()) == "1-4, 4 at 2, 10 mph"
+  expect found(:twist(1), rows, curve()) == "0-1, 3 at 1, 10 mph; 4-5, 3 at 5, 10 mph"
+}
+
+test "the worst cant is the furthest from its design, and a curve's points don't split a defect" {
+  expect found(:cant, "0,,0 1,,3.0001 2,,5.5 3,,1 4,,0.5 5,,0", curve()) == "1-4, 1 at 3, 10 mph"
+}
+
+test "cant on the wrong rail is out by the whole difference" {
+  expect found(:cant, "1,,-0.5", curve()) == "1-1, -0.5 at 1, 10 mph"
 }

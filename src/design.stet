@@ -1,6 +1,6 @@
 // What the track was built to be, which is what deviations are measured from. It knows nothing of
 // mileposts.
-import ./units { Cant, Feet, Inches }
+import ./units { Cant, Feet, Gauge, Inches }
 
 pub data Point { at: Feet, cant: Cant }
 
@@ -94,3 +94,10 @@ pub type Rail = left | right
 // The curves as one car met them. The profile is by distance traveled, and is signed as the survey
 // is: its cant is positive where `positive_rail` is higher.
 pub data Curves { profile: Profile, positive_rail: Rail }
+
+// `gauge` is the nominal one. With no curves, all of the track is level.
+pub data Design { gauge: Gauge, curves: Curves? = none }
+
+pub fn Design.cant_at(self, distance: Feet) -> Cant {
+  if @curves is some(met) { met.profile.cant_at(distance) } else { 0 }
+}

@@ -2,11 +2,12 @@
 part inspection_terms, proofs/inspection
 
 import ./defects { Defect }
+import ./design { Design }
 import ./gaps
 import ./limits { Check, Rule }
 import ./survey { Sample, Survey }
 import ./twist
-import ./units { Feet, Gauge, Inches, Length, Span }
+import ./units { Feet, Inches, Length, Span }
 import ./zones { Zone }
 
 // Twist is missing wherever cant is. It is only named where cant was measured too briefly.
@@ -17,19 +18,19 @@ pub data Unmeasured { span: Span, missing: Missing }
 // Each list is in the order of travel.
 pub data Findings { defects: List<Defect>, zones: List<Zone>, unmeasured: List<Unmeasured> }
 
-pub fn inspect(survey: Survey, rules: [Rule], nominal: Gauge) -> Findings {
+pub fn inspect(survey: Survey, rules: [Rule], design: Design) -> Findings {
   // The defects are just those that the table calls for, each listed once.
-  claim lists_all_defects(result.defects, survey, rules, nominal)
-  claim lists_only_defects(result.defects, survey, rules, nominal)
+  claim lists_all_defects(result.defects, survey, rules, design)
+  claim lists_only_defects(result.defects, survey, rules, design)
   claim if limits.has_each_check_once(rules) { defects.are_distinct(result.defects) }
 
   // The speed limits are just those that the listed defects call for.
   claim zones.govern(result.zones, as_zones(result.defects))
   claim every rule in rules {
-    obeys(result.zones, survey, rule, defects.readings(survey, rule.check, nominal))
+    obeys(result.zones, survey, rule, defects.readings(survey, rule.check, design))
   }
 
-  claim every rule in rules { slows_bad_track(result.zones, survey, rule, nominal) }
+  claim every rule in rules { slows_bad_track(result.zones, survey, rule, design) }
   claim every rule in rules { slows_twisted_track(result.zones, survey, rule) }
   claim every rule in rules { slows_twist_either_way(result.zones, survey, rule) }
 
@@ -52,26 +53,26 @@ pub fn inspect(survey: Survey, rules: [Rule], nominal: Gauge) -> Findings {
   claim every zone in result.zones { survey.includes(zone.span) }
   claim every stretch in result.unmeasured { survey.includes(stretch.span) }
 
-  found = all_defects(survey, rules, nominal)
+  found = all_defects(survey, rules, design)
   limited = zones.governing(as_zones(found))
   stretches = unmeasured(survey, rules)
-  proof defects_are_on_measured_track(found, stretches, survey, rules, nominal)
-  proof zones_cover_bad_track(found, limited, survey, rules, nominal)
+  proof defects_are_on_measured_track(found, stretches, survey, rules, design)
+  proof zones_cover_bad_track(found, limited, survey, rules, design)
   Findings { defects: found, zones: limited, unmeasured: stretches }
 }
 
-fn all_defects(survey: Survey, rules: [Rule], nominal: Gauge) -> List<Defect> {
-  claim lists_all_defects(result, survey, rules, nominal)
-  claim lists_only_defects(result, survey, rules, nominal)
+fn all_defects(survey: Survey, rules: [Rule], design: Design) -> List<Defect> {
+  claim lists_all_defects(result, survey, rules, design)
+  claim lists_only_defects(result, survey, rules, design)
   claim if limits.has_each_check_once(rules) { defects.are_distinct(result) }
 
   var found = List<Defect>()
   for done, rule in rules {
     // The rules so far have all of their defects, and no others.
-    invariant lists_all_defects(found, survey, rules[..done], nominal)
-    invariant lists_only_defects(found, survey, rules[..done], nominal)
+    invariant lists_all_defects(found, survey, rules[..done], design)
+    invariant lists_only_defects(found, survey, rules[..done], design)
 
-    found.append(defects.find(survey, rule, defects.readings(survey, rule.check, nominal)))
+    found.append(defects.find(survey, rule, defects.readings(survey, rule.check, design)))
   }
 
   found.sorted_by(defect => defect.span.from.units)

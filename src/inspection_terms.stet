@@ -5,15 +5,15 @@ pub spec fn lists_all_defects(
   found: [Defect],
   survey: Survey,
   rules: [Rule],
-  nominal: Gauge,
+  design: Design,
 ) -> Bool {
   every rule in rules {
-    defects.readings(survey, rule.check, nominal) returns _
+    defects.readings(survey, rule.check, design) returns _
       and defects.has_every_defect(
         found,
         survey,
         rule,
-        defects.readings(survey, rule.check, nominal),
+        defects.readings(survey, rule.check, design),
       )
   }
 }
@@ -22,17 +22,12 @@ pub spec fn lists_only_defects(
   found: [Defect],
   survey: Survey,
   rules: [Rule],
-  nominal: Gauge,
+  design: Design,
 ) -> Bool {
   every defect in found {
     any rule in rules {
-      defects.readings(survey, rule.check, nominal) returns _
-        and defects.is_defect_of(
-          defect,
-          survey,
-          rule,
-          defects.readings(survey, rule.check, nominal),
-        )
+      defects.readings(survey, rule.check, design) returns _
+        and defects.is_defect_of(defect, survey, rule, defects.readings(survey, rule.check, design))
     }
   }
 }
@@ -52,11 +47,14 @@ pub spec fn obeys(
 }
 
 // Whether the sample's gauge or cant is out by more than this much.
-spec fn is_out_by(over: Inches, sample: Sample, check: Check, nominal: Gauge) -> Bool {
+spec fn is_out_by(over: Inches, sample: Sample, check: Check, design: Design) -> Bool {
   match check {
-    :wide_gauge => sample.gauge is some(gauge) and gauge > nominal + over
-    :narrow_gauge => sample.gauge is some(gauge) and gauge < nominal - over
-    :cant | :total_cant => sample.cant is some(cant) and (cant > over or cant < -over)
+    :wide_gauge => sample.gauge is some(gauge) and gauge > design.gauge + over
+    :narrow_gauge => sample.gauge is some(gauge) and gauge < design.gauge - over
+    :cant => sample.cant is some(cant)
+      and (cant > design.cant_at(sample.distance) + over
+        or cant < design.cant_at(sample.distance) - over)
+    :total_cant => sample.cant is some(cant) and (cant > over or cant < -over)
     :twist(_) => false
   }
 }
@@ -72,10 +70,10 @@ spec fn is_twisted_by(over: Inches, near: Sample, far: Sample, check: Check) -> 
 
 // Whether no train is let over bad track faster than any of the rule's rows allows. It is stated in
 // the files' own numbers, so that it shares no mistake with the code that makes readings of them.
-pub spec fn slows_bad_track(limited: [Zone], survey: Survey, rule: Rule, nominal: Gauge) -> Bool {
+pub spec fn slows_bad_track(limited: [Zone], survey: Survey, rule: Rule, design: Design) -> Bool {
   every limit in rule.limits {
     every sample in survey.samples {
-      if is_out_by(limit.over, sample, rule.check, nominal) {
+      if is_out_by(limit.over, sample, rule.check, design) {
         zones.is_held_to(limited, sample.distance, limit.speed)
       }
     }

@@ -2,6 +2,7 @@
 import cli
 import io
 import system
+import ./design { Design }
 import ./inspection
 import ./limits
 import ./mileposts { Direction, Milepost }
@@ -53,8 +54,9 @@ fn make_report(options: Options) -> Text {
     fail Refusal { message: misfit.message }
   }
 
-  findings = inspection.inspect(measured, rules, options.gauge)
-  report.write(measured, rules, options.gauge, path, findings)
+  design = Design { gauge: options.gauge }
+  findings = inspection.inspect(measured, rules, design)
+  report.write(measured, rules, design, path, findings)
 }
 
 fn main() -> u8 {

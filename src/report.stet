@@ -1,19 +1,20 @@
 // Lays out the report that the inspector reads. Mileposts only label what was found by distance.
 import unicode { Align }
 import ./defects { Defect }
+import ./design { Design }
 import ./inspection { Findings, Missing, Unmeasured }
 import ./limits { Check, Rule }
 import ./route { Route }
 import ./survey { Survey }
-import ./units { Gauge, Length, Mph, Span, feet_text, inches_text }
+import ./units { Length, Mph, Span, feet_text, inches_text }
 import ./zones { Zone }
 
-pub fn write(survey: Survey, rules: [Rule], nominal: Gauge, route: Route, found: Findings) -> Text {
+pub fn write(survey: Survey, rules: [Rule], design: Design, route: Route, found: Findings) -> Text {
   // A limit that is a whole gauge would find nothing, and bad track would be reported as good.
-  proved require limits.has_no_whole_gauge(rules, nominal)
+  proved require limits.has_no_whole_gauge(rules, design.gauge)
 
   parts = [
-    heading(survey, rules, nominal, route),
+    heading(survey, rules, design, route),
     speed_limits(found.zones, route),
     defect_list(found.defects, route),
     unmeasured_list(found.unmeasured, route),
@@ -23,13 +24,13 @@ pub fn write(survey: Survey, rules: [Rule], nominal: Gauge, route: Route, found:
   parts.join("\n")
 }
 
-fn heading(survey: Survey, rules: [Rule], nominal: Gauge, route: Route) -> Text {
+fn heading(survey: Survey, rules: [Rule], design: Design, route: Route) -> Text {
   ends = "{route.place(survey.start()).text()} to {route.place(survey.end()).text()}"
   length = feet_text(survey.end() - survey.start())
   var rows: List<List<Text>> = [
     ["Survey", "{ends}, {length} ft, mileposts going {route.direction.name}"],
     ["Samples", "{survey.samples.size}, spaced {feet_text(survey.spacing)} ft"],
-    ["Nominal gauge", "{inches_text(nominal)} in"],
+    ["Nominal gauge", "{inches_text(design.gauge)} in"],
     ["Checked", rules.map(rule => rule.check.title()).join(", ")],
   ]
 

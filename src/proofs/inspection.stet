@@ -6,9 +6,9 @@ proof fn defects_are_on_measured_track(
   stretches: [Unmeasured],
   survey: Survey,
   rules: [Rule],
-  nominal: Gauge,
+  design: Design,
 ) {
-  require lists_only_defects(found, survey, rules, nominal)
+  require lists_only_defects(found, survey, rules, design)
   require every stretch in stretches { stretch.is_true_of(survey) }
   claim every defect in found {
     survey.includes(defect.span) and defect.span.covers(defect.worst.at)
@@ -23,19 +23,19 @@ proof fn defects_are_on_measured_track(
   prove every defect in found {
     every rule in rules {
       every stretch in stretches {
-        if defects.is_defect_of(defect, survey, rule, defects.readings(survey, rule.check, nominal))
+        if defects.is_defect_of(defect, survey, rule, defects.readings(survey, rule.check, design))
             and stretch.missing.affects(defect.check) {
           defect.span.is_clear_of(stretch.span)
         }
       }
     }
   } by {
-    stays_clear(defect, stretch, survey, rule, nominal)
+    stays_clear(defect, stretch, survey, rule, design)
   }
 
   prove every defect in found {
     every rule in rules {
-      if defects.is_defect_of(defect, survey, rule, defects.readings(survey, rule.check, nominal)) {
+      if defects.is_defect_of(defect, survey, rule, defects.readings(survey, rule.check, design)) {
         survey.includes(defect.span) and defect.span.covers(defect.worst.at)
       }
     }
@@ -47,13 +47,13 @@ proof fn stays_clear(
   stretch: Unmeasured,
   survey: Survey,
   rule: Rule,
-  nominal: Gauge,
+  design: Design,
 ) {
-  require defects.is_defect_of(defect, survey, rule, defects.readings(survey, rule.check, nominal))
+  require defects.is_defect_of(defect, survey, rule, defects.readings(survey, rule.check, design))
   require stretch.is_true_of(survey) and stretch.missing.affects(defect.check)
   claim defect.span.is_clear_of(stretch.span)
 
-  defects.lies_on_measured_track(defect, survey, rule, nominal)
+  defects.lies_on_measured_track(defect, survey, rule, design)
   match stretch.missing {
     :gauge => gaps.measured_is_clear_of_gap(defect.span, stretch.span, survey, survey.has_gauge())
     :cant => gaps.measured_is_clear_of_gap(defect.span, stretch.span, survey, survey.has_cant())
@@ -72,19 +72,19 @@ proof fn zones_cover_bad_track(
   limited: [Zone],
   survey: Survey,
   rules: [Rule],
-  nominal: Gauge,
+  design: Design,
 ) {
-  require lists_all_defects(found, survey, rules, nominal)
-  require lists_only_defects(found, survey, rules, nominal)
+  require lists_all_defects(found, survey, rules, design)
+  require lists_only_defects(found, survey, rules, design)
   require zones.govern(limited, as_zones(found))
   require every defect in found { survey.includes(defect.span) }
   claim every zone in limited { survey.includes(zone.span) }
   claim every rule in rules {
-    obeys(limited, survey, rule, defects.readings(survey, rule.check, nominal))
+    obeys(limited, survey, rule, defects.readings(survey, rule.check, design))
   }
 
   claim every rule in rules {
-    slows_bad_track(limited, survey, rule, nominal)
+    slows_bad_track(limited, survey, rule, design)
       and slows_twisted_track(limited, survey, rule)
       and slows_twist_either_way(limited, survey, rule)
   }
@@ -102,11 +102,11 @@ proof fn zones_cover_bad_track(
   }
 
   prove every rule in rules {
-    slows_bad_track(limited, survey, rule, nominal)
+    slows_bad_track(limited, survey, rule, design)
       and slows_twisted_track(limited, survey, rule)
       and slows_twist_either_way(limited, survey, rule)
   } by {
-    bad_track_is_slowed(found, limited, survey, rule, nominal)
+    bad_track_is_slowed(found, limited, survey, rule, design)
   }
 }
 
@@ -115,13 +115,13 @@ proof fn bad_track_is_slowed(
   limited: [Zone],
   survey: Survey,
   rule: Rule,
-  nominal: Gauge,
+  design: Design,
 ) {
   require defects.has_every_defect(
     found,
     survey,
     rule,
-    defects.readings(survey, rule.check, nominal),
+    defects.readings(survey, rule.check, design),
   )
   require every defect in found {
     every place: Feet {
@@ -129,7 +129,7 @@ proof fn bad_track_is_slowed(
     }
   }
 
-  claim slows_bad_track(limited, survey, rule, nominal)
+  claim slows_bad_track(limited, survey, rule, design)
   claim slows_twisted_track(limited, survey, rule)
   claim slows_twist_either_way(limited, survey, rule)
 
