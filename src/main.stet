@@ -2,10 +2,11 @@
 import cli
 import io
 import system
-import ./design { Design }
+import ./curves
+import ./design { Curves, Design, Rail }
 import ./inspection
 import ./limits
-import ./mileposts { Direction, Milepost }
+import ./mileposts { Direction, Line, Milepost }
 import ./report
 import ./route { Route, Spot }
 import ./sheet
@@ -22,7 +23,13 @@ data Options {
   direction: Direction,  // which way the mileposts go as the car travels
   spacing: Length,       // how far apart the car takes its samples
   gauge: Gauge = 56.5,   // the nominal gauge
+  curves: cli.File?,     // CSV with the columns section, milepost, cant_in
+  positive_rail: Rail?,  // the higher rail when the survey's cant is positive, as the car faces
 }
+  where curves is none or positive_rail is not none,
+    "missing --positive-rail, which is needed with a curves file",
+    positive_rail is none or curves is not none,
+    "missing --curves, which is needed with a positive rail"
 
 Options is cli.Cli {
   survey as "SURVEY",
@@ -30,7 +37,8 @@ Options is cli.Cli {
   section as "--section NAME",
   direction as "--direction",
   spacing as "--spacing FEET",
-  gauge as "--gauge INCHES"
+  gauge as "--gauge INCHES",
+  positive_rail as "--positive-rail"
 }
 
 // Why no report can be made, in words for the user.
@@ -44,6 +52,12 @@ fn load<T: Owned>(file: cli.File, parse: fn(Str) -> T fails sheet.Problem) -> T 
   }
 }
 
+fn load_curves(options: Options, line: Line, path: Route) -> Curves? {
+  file = try options.curves
+  rail = options.positive_rail else panic("the two options are only accepted together")
+  curves.as_surveyed(load(file, text => curves.parse(text, line)), path, rail)
+}
+
 fn make_report(options: Options) -> Text {
   rules = load(options.limits, text => limits.parse(text, options.gauge))
   line = load(options.mileposts, text => mileposts.parse(text))
@@ -54,7 +68,7 @@ fn make_report(options: Options) -> Text {
     fail Refusal { message: misfit.message }
   }
 
-  design = Design { gauge: options.gauge }
+  design = Design { gauge: options.gauge, curves: load_curves(options, line, path) }
   findings = inspection.inspect(measured, rules, design)
   report.write(measured, rules, design, path, findings)
 }

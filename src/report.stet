@@ -16,7 +16,7 @@ pub fn write(survey: Survey, rules: [Rule], design: Design, route: Route, found:
   parts = [
     heading(survey, rules, design, route),
     speed_limits(found.zones, route),
-    defect_list(found.defects, route),
+    defect_list(found.defects, design, route),
     unmeasured_list(found.unmeasured, route),
     jump_list(route),
   ]
@@ -31,10 +31,15 @@ fn heading(survey: Survey, rules: [Rule], design: Design, route: Route) -> Text 
     ["Survey", "{ends}, {length} ft, mileposts going {route.direction.name}"],
     ["Samples", "{survey.samples.size}, spaced {feet_text(survey.spacing)} ft"],
     ["Nominal gauge", "{inches_text(design.gauge)} in"],
-    ["Checked", rules.map(rule => rule.check.title()).join(", ")],
   ]
 
-  skipped = not_checked(rules)
+  if design.curves is some(curves) {
+    points = curves.profile.points.size
+    rows.push(["Curve points", "{points}, {curves.positive_rail.name} rail positive"])
+  }
+
+  rows.push(["Checked", rules.map(rule => rule.check.title()).join(", ")])
+  skipped = not_checked(rules, design)
   if not skipped.is_empty() {
     rows.push(["NOT CHECKED", "{skipped.join(", ")} (no limits in the table)"])
   }
@@ -75,8 +80,9 @@ fn warning_text(warning: Warning) -> Text {
   }
 }
 
-fn not_checked(rules: [Rule]) -> List<Text> {
-  plain: List<Check> = [:wide_gauge, :narrow_gauge, :cant]
+fn not_checked(rules: [Rule], design: Design) -> List<Text> {
+  var plain: List<Check> = [:wide_gauge, :narrow_gauge, :cant]
+  if design.curves is not none { plain.push(:total_cant) }
   var titles =
     plain.filter(check => not rules.any(rule => rule.check == check)).map(check => check.title())
   if not rules.any(rule => rule.check is :twist(_)) { titles.push("twist") }
@@ -88,24 +94,25 @@ fn speed_limits(limited: [Zone], route: Route) -> Text {
   span_table("SPEED LIMITS", [("Speed", :right)], rows)
 }
 
-fn defect_list(found: [Defect], route: Route) -> Text {
-  columns: List<Column> = [
-    ("Defect", :left),
-    ("Worst", :right),
-    ("Worst at", :left),
-    ("Speed", :right),
-  ]
+fn defect_list(found: [Defect], design: Design, route: Route) -> Text {
+  has_curves = design.curves is not none
+  var columns: List<Column> = [("Defect", :left), ("Worst", :right)]
+  if has_curves { columns.push(("Design", :right)) }
+  columns.append([("Worst at", :left), ("Speed", :right)])
 
-  rows = found.map(
-    defect => span_cells(defect.span, route) + [
-      defect.check.title(),
-      "{inches_text(defect.worst.value)} in",
-      route.place(defect.worst.at).text(),
-      speed_text(defect.speed),
-    ]
-  )
+  rows = found.map(defect => {
+    var cells: List<Text> = [defect.check.title(), "{inches_text(defect.worst.value)} in"]
+    if has_curves { cells.push(design_text(defect, design)) }
+    span_cells(defect.span, route)
+      + cells
+      + [route.place(defect.worst.at).text(), speed_text(defect.speed)]
+  })
 
   span_table("DEFECTS", columns, rows)
+}
+
+fn design_text(defect: Defect, design: Design) -> Text {
+  if defect.check is :cant { "{inches_text(design.cant_at(defect.worst.at))} in" } else { "-" }
 }
 
 // A stretch where both sensors were out gets one row.
