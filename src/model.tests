@@ -6,6 +6,9 @@ import ./main
 
 const spacing = 2
 
+// Deviations are in sixths of 0.0001 in, which makes the cant between two samples a whole number.
+const inch = 60_000
+
 table Step | ticks: Int {
   on_time  | 2
   early    | 1
@@ -17,7 +20,9 @@ type Offset = Int where -3 <= it <= 3
 
 // A gauge is an offset from the nominal one.
 data Drawn { step: Step, gauge: Offset?, cant: Offset? }
-data Point { tick: Int, gauge: Offset?, cant: Offset? }
+
+// `design` is in 0.0001 in, and signed as the survey is.
+data Point { tick: Int, gauge: Offset?, cant: Offset?, design: Int = 0 }
 
 type TwistTicks = Int where 1 <= it <= 7
 type Kind = wide | narrow | cant | total | twist(TwistTicks)
@@ -62,8 +67,17 @@ data Trip {
   ticks_after: Slack,   // and at least how much is beyond the last
 }
 
+// A point of the curves file, some ticks up the line from the one before. Its cant is a few
+// ten-thousandths off a whole inch, so that readings come close to limits, and ramps have halves.
+type RampTicks = Int where 1 <= it <= 8
+data Bend { after: RampTicks, cant: Offset, extra: Offset, names_section: Bool }
+data Plan { is_left_positive: Bool, first_tick: Slack, bends: List<Bend> }
+
+// A point that is `along` ticks from the line's low end. Its cant is in 0.0001 in.
+data Stake { along: Int, cant: Int, names_section: Bool }
+
 // A trip, with its sections made long enough for a survey.
-data Laid { trip: Trip, pieces: List<Piece>, last_tick: Int }
+data Laid { trip: Trip, pieces: List<Piece>, last_tick: Int, plan: Plan? }
 
 // Which of the files lack their last line break. That may add a warning, and changes nothing else.
 data Unended { survey: Bool = false, limits: Bool = false, line: Bool = false }
@@ -71,9 +85,8 @@ data Unended { survey: Bool = false, limits: Bool = false, line: Bool = false }
 // The checks that the table has, in the order that it first names them.
 fn kinds_in(limits: [Row]) -> List<Kind> { Set.of(limits.map(row => row.kind)).keys() }
 
-// Deviations are in sixths of an inch, which makes the cant between two samples a whole number.
 fn speed_for(limits: [Row], kind: Kind, sixths: Int) -> Int? {
-  exceeded = limits.filter(row => row.kind == kind and sixths > 6 * row.over)
+  exceeded = limits.filter(row => row.kind == kind and sixths > inch * row.over)
   (try exceeded.max_by(row => row.over)).speed
 }
 
@@ -84,8 +97,8 @@ fn cant_at(points: [Point], tick: Int) -> Int? {
   before = try points.last_where(point => point.tick <= tick)
   after = try points.first_where(point => point.tick >= tick)
   if is_gap(before, after) { return none }
-  low = 6 * (try before.cant)
-  high = 6 * (try after.cant)
+  low = inch * (try before.cant)
+  high = inch * (try after.cant)
   if before.tick == after.tick { return low }
   low + (high - low) * (tick - before.tick) / (after.tick - before.tick)
 }
@@ -112,9 +125,10 @@ fn taken_at(points: [Point], at: Int, kind: Kind) -> List<Taken> {
 
 fn deviation(points: [Point], point: Point, tick: Int, kind: Kind) -> Int? {
   match kind {
-    :wide => 6 * (try point.gauge)
-    :narrow => -6 * (try point.gauge)
-    :cant | :total => 6 * (try point.cant).abs()
+    :wide => inch * (try point.gauge)
+    :narrow => -inch * (try point.gauge)
+    :cant => (inch * (try point.cant) - 6 * point.design).abs()
+    :total => inch * (try point.cant).abs()
     :twist(length) => try twist_from(points, tick - length, length)
   }
 }
@@ -157,10 +171,57 @@ fn model_defects(points: [Point], limits: [Row]) -> List<Found> {
   all.sorted_by(found => found.from)
 }
 
-fn laid_out(trip: Trip, last_tick: Int) -> Laid {
+fn laid_out(trip: Trip, last_tick: Int, plan: Plan? = none) -> Laid {
   short = trip.short.map(((low, ticks)) => Piece { low, ticks })
   left = trip.ticks_before + last_tick + trip.ticks_after - short.sum(piece => piece.ticks)
-  Laid { trip, pieces: short + [Piece { low: trip.long_low, ticks: max(left, 1) }], last_tick }
+  Laid {
+    trip,
+    pieces: short + [Piece { low: trip.long_low, ticks: max(left, 1) }],
+    last_tick,
+    plan,
+  }
+}
+
+fn line_ticks(laid: Laid) -> Int { laid.pieces.sum(piece => piece.ticks) }
+
+// The plan's points that are on the line, with the last one made level.
+fn stakes_of(plan: Plan, laid: Laid) -> List<Stake> {
+  var along = min(plan.first_tick, line_ticks(laid))
+  var stakes: List<Stake> = [Stake { along, cant: 0, names_section: true }]
+  for bend in plan.bends {
+    along += bend.after
+    if along > line_ticks(laid) { break }
+    stakes.push(Stake {
+      along,
+      cant: 10_000 * bend.cant + bend.extra,
+      names_section: bend.names_section,
+    })
+  }
+
+  stakes[stakes.size - 1].cant = 0
+  stakes
+}
+
+// When the car is at the stake, or would be.
+fn tick_of(stake: Stake, laid: Laid) -> Int {
+  (if laid.trip.is_up { stake.along } else { line_ticks(laid) - stake.along })
+    - laid.trip.ticks_before
+}
+
+// What the car would read at a tick on perfect track, or none if it isn't between two points.
+fn design_at(tick: Int, laid: Laid) -> Int? {
+  plan = try laid.plan
+  stakes = stakes_of(plan, laid)
+  behind =
+    try stakes.filter(stake => tick_of(stake, laid) <= tick).max_by(stake => tick_of(stake, laid))
+  ahead =
+    try stakes.filter(stake => tick_of(stake, laid) > tick).min_by(stake => tick_of(stake, laid))
+  ticks = tick_of(ahead, laid) - tick_of(behind, laid)
+  exact = behind.cant * ticks + (ahead.cant - behind.cant) * (tick - tick_of(behind, laid))
+  var cant = exact.sign() * ((2 * exact.abs() + ticks) / (2 * ticks))
+  if not laid.trip.is_up { cant = -cant }
+  if not plan.is_left_positive { cant = -cant }
+  cant
 }
 
 // The milepost and section, once the car has gone this far into a section.
@@ -187,6 +248,8 @@ fn decimal(units: Int, places: Int) -> Text {
 
 fn feet(ticks: Int) -> Text { decimal(ticks * 528, 1).without_trailing_zeros() }
 
+fn inches(units: Int) -> Text { decimal(units, 4).without_trailing_zeros() }
+
 fn odometer_at(tick: Int, laid: Laid) -> Text {
   decimal(laid.trip.odometer + tick * 52_800, 3).without_trailing_zeros()
 }
@@ -203,10 +266,18 @@ fn defect_row(found: Found, laid: Laid) -> Text {
   worst = match found.kind {
     :wide | :narrow => "{56 + (found.worst.gauge else panic("it was measured"))}"
     :cant | :total => "{found.worst.cant else panic("it was measured")}"
-    :twist(_) => "{found.taken.sixths / 6}{["", ".1667", ".3334", ".5", ".6667", ".8334"][found.taken.sixths % 6]}"
+    :twist(_) => inches(found.taken.sixths.ceil_div(6))
   }
 
-  "{stretch(found.from, found.to, laid)} {found.kind.title()} {worst} in "
+  design = if laid.plan is none {
+    ""
+  } else if found.kind is :cant {
+    "{inches(found.worst.design)} in "
+  } else {
+    "- "
+  }
+
+  "{stretch(found.from, found.to, laid)} {found.kind.title()} {worst} in {design}"
     + "{place(found.taken.tick, laid)} {speed_cell(found.speed)}"
 }
 
@@ -306,9 +377,9 @@ fn warning_lines(points: [Point], limits: [Row], unended: Unended) -> List<Text>
 }
 
 // All that the heading has after it says what was and wasn't checked.
-fn end_of_heading(report: Str) -> List<Text> {
+fn end_of_heading(report: Str, laid: Laid) -> List<Text> {
   report.cut_text("\n\n").0
-    .lines()[4..]
+    .lines()[if laid.plan is none { 4 } else { 5 }..]
     .filter(line => not line.starts_with("NOT CHECKED"))
     .map(line => "{line}")
 }
@@ -359,6 +430,25 @@ fn line_file(laid: Laid) -> Text {
   "section,from_mp,to_mp\n{rows.join("")}"
 }
 
+// A point may leave out its section if no other has its milepost.
+fn curves_file(plan: Plan, laid: Laid) -> Text {
+  rows = stakes_of(plan, laid).map(stake => {
+    [milepost, section] =
+      place(tick_of(stake, laid), laid).words().list() else panic("it is a place")
+    holders = laid.pieces.count(piece => {
+      List.filled_by(piece.ticks + 1, k => decimal((piece.low + k) * 100, 4)).has(milepost)
+    })
+
+    "{if stake.names_section or holders > 1 { section } else { "" }},{milepost},{inches(stake.cant)}\n"
+  })
+
+  "section,milepost,cant_in\n{rows.join("")}"
+}
+
+fn rail(plan: Plan) -> Text {
+  if plan.is_left_positive { "left" } else { "right" }
+}
+
 // The first sample is at tick 0, whatever its step.
 fn points_of(samples: [Drawn]) -> List<Point> {
   var points = List<Point>()
@@ -377,12 +467,17 @@ fn saved(file: Str, is_unended: Bool) -> Str {
 // What the real command prints.
 fn report_on(points: [Point], limits: [Row], laid: Laid, unended: Unended = Unended {}) -> Text {
   start = place(0, laid).replace(" ", " --section ")
-  options = "--gauge 56 --spacing {feet(spacing)} --start {start} --direction {direction(laid)}"
+  var options = "--gauge 56 --spacing {feet(spacing)} --start {start} --direction {direction(laid)}"
   var report = ""
   scenarios.run(main.main, autostart: false, () => {
     write_file("s", saved(survey_file(points, laid), unended.survey))
     write_file("l", saved(limits_file(limits), unended.limits))
     write_file("m", saved(line_file(laid), unended.line))
+    if laid.plan is some(plan) {
+      write_file("c", curves_file(plan, laid))
+      options += " --curves c --positive-rail {rail(plan)}"
+    }
+
     outcome = run_command("s --limits l --mileposts m {options}")
     expect outcome.exit_code == 0
     report = outcome.stdout
@@ -400,14 +495,20 @@ fn expect_models_report(
   limits: [Row],
   trip: Trip,
   unended: Unended = Unended {},
+  plan: Plan? = none,
 ) {
-  points = points_of(samples)
-  laid = laid_out(trip, points[points.size - 1].tick)
+  var points = points_of(samples)
+  laid = laid_out(trip, points[points.size - 1].tick, plan)
+  for edit point in points { point.design = design_at(point.tick, laid) else 0 }
   report = report_on(points, limits, laid, unended)
 
   ends = "{place(0, laid)} to {place(laid.last_tick, laid)}, {feet(laid.last_tick)} ft"
   expect report.starts_with("Survey         {ends}, mileposts going {direction(laid)}\n")
-  expect end_of_heading(report) == warning_lines(points, limits, unended)
+  expect end_of_heading(report, laid) == warning_lines(points, limits, unended)
+  if plan is some(given) {
+    expect report.lines()[3]
+      == "Curve points   {stakes_of(given, laid).size}, {rail(given)} rail positive"
+  }
 
   all = model_defects(points, limits)
   expect rows_of(report, "DEFECTS") == all.map(found => defect_row(found, laid))
@@ -481,6 +582,41 @@ test "the report matches the model on a long survey" (seed: u64, trip: Trip) wit
   ]
 
   expect_models_report(long_survey(seed), full_table + more, trip)
+}
+
+test "the report matches the model for any curves" (
+  first: Drawn,
+  others: List<Drawn>,
+  rows: List<Row>,
+  trip: Trip,
+  plan: Plan,
+) with scenarios {
+  limits = without_conflicts(rows + [Row { kind: :cant, over: 1, speed: 25 }])
+  expect_models_report([first] + others, limits, trip, plan: plan)
+}
+
+// Generated plans are short too. These have curves along all of a long survey.
+test "the report matches the model on a long survey with curves" (
+  seed: u64,
+  trip: Trip,
+  is_left_positive: Bool,
+) with scenarios {
+  var rng = random.new(~seed)
+  bends = List.filled_by(40, _ => Bend {
+    after: 1 + rng.below(8),
+    cant: rng.below(7) - 3,
+    extra: rng.below(3) - 1,
+    names_section: rng.below(2) == 0,
+  })
+
+  more: List<Row> = [
+    Row { kind: :cant, over: 1, speed: 50 },
+    Row { kind: :cant, over: 3, speed: 0 },
+    Row { kind: :total, over: 2, speed: 10 },
+  ]
+
+  plan = Plan { is_left_positive, first_tick: 0, bends }
+  expect_models_report(long_survey(seed), full_table + more, trip, plan: plan)
 }
 
 // This doesn't ask which lengths the program looks at. It lays one down at every tick, as a crew
