@@ -30,3 +30,42 @@ grep -qx "DEFECTS: $((2112 * (10 + 4)))" out
 grep -qx "SPEED LIMITS: $((2112 * (3 + 9)))" out
 grep -qx 'UNMEASURED: 2112' out
 grep -q '^Survey .* 0.0000 West to 389.9998 East, 2111999 ft' out
+
+# The same length of track, with a curve of 4 in every tenth of a mile, on alternate rails. Each has
+# a dip of 1.5 in. The ramps are 26.4 ft long, and too gentle for a twist.
+cat > limits.csv <<END
+check,length_ft,over_in,speed_mph
+cant,,0.001,25
+total_cant,,4,0
+twist,1,2,10
+END
+awk 'function point(thousandths, cant) {
+  if (thousandths < 250000) printf "West,%.3f,%d\n", thousandths / 1000, cant
+  else printf "East,%.3f,%d\n", thousandths / 1000 - 10, cant
+}
+BEGIN {
+  print "section,milepost,cant_in"
+  for (curve = 0; curve < 4000; curve++) {
+    full = curve % 2 ? -4 : 4
+    point(curve * 100, 0); point(curve * 100 + 5, full)
+    point(curve * 100 + 45, full); point(curve * 100 + 50, 0)
+  }
+}' > curves.csv
+
+awk 'BEGIN {
+  print "distance_ft,gauge_in,cant_in"
+  for (d = 0; d < 2112000; d++) {
+    into = d % 528
+    from_end = into < 132 ? into : 264 - into
+    cant = from_end < 0 ? 0 : from_end < 26.4 ? 4 * from_end / 26.4 : into == 100 ? 2.5 : 4
+    printf "%d,56.5,%.4f\n", d, int(d / 528) % 2 ? -cant : cant
+  }
+}' > survey.csv
+
+"$PROGRAM" survey.csv --limits limits.csv --mileposts mileposts.csv \
+  --start 0 --direction up --spacing 1 --curves curves.csv --positive-rail left > out
+
+grep -qx 'Curve points   16000, left rail positive' out
+grep -qx 'DEFECTS: 4000' out
+[ "$(grep -c ' cant  *2.5 in  *4 in ' out)" = 2000 ]
+[ "$(grep -c ' cant  *-2.5 in  *-4 in ' out)" = 2000 ]
