@@ -99,5 +99,11 @@ pub data Curves { profile: Profile, positive_rail: Rail }
 pub data Design { gauge: Gauge, curves: Curves? = none }
 
 pub fn Design.cant_at(self, distance: Feet) -> Cant {
+  claim if @curves is some(met) {
+    met.profile.has_cant_at(result.units, distance.units)
+  } else {
+    result == 0
+  }
+
   if @curves is some(met) { met.profile.cant_at(distance) } else { 0 }
 }

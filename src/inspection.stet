@@ -24,6 +24,13 @@ pub fn inspect(survey: Survey, rules: [Rule], design: Design) -> Findings {
   claim lists_only_defects(result.defects, survey, rules, design)
   claim if limits.has_each_check_once(rules) { defects.are_distinct(result.defects) }
 
+  // A gauge or cant is in a defect exactly when it is out by more than the table allows.
+  claim if limits.has_each_check_once(rules) {
+    every rule in rules {
+      covers_just_bad_samples(result.defects, survey, rule, design)
+    }
+  }
+
   // The speed limits are just those that the listed defects call for.
   claim zones.govern(result.zones, as_zones(result.defects))
   claim every rule in rules {
@@ -58,6 +65,12 @@ pub fn inspect(survey: Survey, rules: [Rule], design: Design) -> Findings {
   stretches = unmeasured(survey, rules)
   proof defects_are_on_measured_track(found, stretches, survey, rules, design)
   proof zones_cover_bad_track(found, limited, survey, rules, design)
+  prove if limits.has_each_check_once(rules) {
+    every rule in rules { covers_just_bad_samples(found, survey, rule, design) }
+  } by {
+    just_bad_samples_are_covered(found, survey, rules, design)
+  }
+
   Findings { defects: found, zones: limited, unmeasured: stretches }
 }
 

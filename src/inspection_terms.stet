@@ -59,6 +59,21 @@ spec fn is_out_by(over: Inches, sample: Sample, check: Check, design: Design) ->
   }
 }
 
+// Whether the check's defects cover each sample that breaks one of its rows, and no other. A twist
+// defect also covers the track behind its samples.
+pub spec fn covers_just_bad_samples(
+  found: [Defect],
+  survey: Survey,
+  rule: Rule,
+  design: Design,
+) -> Bool {
+  rule.check is :twist(_) or every sample in survey.samples {
+    (any defect in found {
+      defect.check == rule.check and defect.span.covers(sample.distance)
+    }) == any limit in rule.limits { is_out_by(limit.over, sample, rule.check, design) }
+  }
+}
+
 // Whether two samples are a twist's length apart, and their cant differs by more than this much.
 spec fn is_twisted_by(over: Inches, near: Sample, far: Sample, check: Check) -> Bool {
   check is :twist(length)

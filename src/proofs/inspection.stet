@@ -67,6 +67,49 @@ proof fn stays_clear(
   }
 }
 
+proof fn just_bad_samples_are_covered(
+  found: [Defect],
+  survey: Survey,
+  rules: [Rule],
+  design: Design,
+) {
+  require limits.has_each_check_once(rules)
+  require lists_all_defects(found, survey, rules, design)
+  require lists_only_defects(found, survey, rules, design)
+  claim every rule in rules { covers_just_bad_samples(found, survey, rule, design) }
+
+  prove every rule in rules { covers_just_bad_samples(found, survey, rule, design) } by {
+    rule_covers_just_bad_samples(found, survey, rule, design)
+  }
+}
+
+proof fn rule_covers_just_bad_samples(found: [Defect], survey: Survey, rule: Rule, design: Design) {
+  spec taken = defects.readings(survey, rule.check, design)
+
+  require defects.has_every_defect(found, survey, rule, taken)
+  require every defect in found {
+    if defect.check == rule.check { defects.is_defect_of(defect, survey, rule, taken) }
+  }
+
+  claim covers_just_bad_samples(found, survey, rule, design)
+
+  if rule.check is not :twist(_) {
+    prove every at, sample in survey.samples {
+      (defects.speed_at(rule, taken[at]) is not none)
+        == any limit in rule.limits { is_out_by(limit.over, sample, rule.check, design) }
+    }
+
+    prove every at, sample in survey.samples {
+      every defect in found {
+        if defect.check == rule.check and defect.span.covers(sample.distance) {
+          defect.run.first <= at <= defect.run.last
+            and defects.speed_at(rule, taken[at]) is not none
+        }
+      }
+    }
+  }
+}
+
 proof fn zones_cover_bad_track(
   found: [Defect],
   limited: [Zone],
