@@ -74,21 +74,44 @@ pub fn inspect(survey: Survey, rules: [Rule], design: Design) -> Findings {
   Findings { defects: found, zones: limited, unmeasured: stretches }
 }
 
+// Curves only matter to the check that is measured from them.
+pub proof fn curves_change_only_cant(survey: Survey, rules: [Rule], a: Design, b: Design) {
+  require a.gauge == b.gauge
+  claim if inspect(survey, rules, a) returns with_a and inspect(survey, rules, b) returns with_b {
+    with_a.unmeasured == with_b.unmeasured
+      and every defect in with_a.defects { defect.check is :cant or with_b.defects.has(defect) }
+  }
+
+  prove every rule in rules {
+    if rule.check is not :cant
+        and defects.readings(survey, rule.check, a) returns for_a
+        and defects.readings(survey, rule.check, b) returns for_b {
+      for_a == for_b
+    }
+  }
+}
+
 fn all_defects(survey: Survey, rules: [Rule], design: Design) -> List<Defect> {
   claim lists_all_defects(result, survey, rules, design)
   claim lists_only_defects(result, survey, rules, design)
   claim if limits.has_each_check_once(rules) { defects.are_distinct(result) }
+  claim gathers_each_rule(result, survey, rules, design)
 
   var found = List<Defect>()
   for done, rule in rules {
     // The rules so far have all of their defects, and no others.
     invariant lists_all_defects(found, survey, rules[..done], design)
     invariant lists_only_defects(found, survey, rules[..done], design)
+    invariant gathers_each_rule(found, survey, rules[..done], design)
 
-    found.append(defects.find(survey, rule, defects.readings(survey, rule.check, design)))
+    found.append(defects_of(survey, rule, design))
   }
 
   found.sorted_by(defect => defect.span.from.units)
+}
+
+fn defects_of(survey: Survey, rule: Rule, design: Design) -> List<Defect> {
+  defects.find(survey, rule, defects.readings(survey, rule.check, design))
 }
 
 fn as_zones(found: [Defect]) -> List<Zone> {
