@@ -47,8 +47,53 @@ At              Becomes         Odometer  Numbers
 | `--direction` | `up` or `down`: which way the mileposts go as the car travels. |
 | `--spacing` | How many feet apart the car takes its samples. A step of more than 1.5 times this is missing data. The report warns if the file looks much denser. |
 | `--gauge` | The nominal gauge, 56.5 inches by default. |
+| `--curves` | A file of the design cant along the line. Without it, all the track is taken to be level. |
+| `--positive-rail` | `left` or `right`: the rail that is higher when the survey's cant is positive, looking the way the car travels. Give both this and `--curves`, or neither. |
 
 It exits with 0 after a report, whatever that found, with 2 if a file or an option is refused, and with 3 if the report couldn't be written.
+
+## With curves
+A curve is built with one rail raised. Give its design, and cant is measured from that and not from level. This one has 4 in on the left rail, and runs across a milepost jump:
+
+```
+section,milepost,cant_in
+West,12.47,0
+West,12.49,4
+Bypass,12.46,4
+Bypass,12.48,0
+```
+
+    tmp/trackcheck example/curved/survey.csv --limits example/curved/limits.csv \
+      --mileposts example/mileposts.csv --start 12.46 --section West --direction up --spacing 26.4 \
+      --curves example/curved/curves.csv --positive-rail left
+
+```
+Survey         12.4600 West to 12.4900 Bypass, 422.4 ft, mileposts going up
+Samples        17, spaced 26.4 ft
+Nominal gauge  56.5 in
+Curve points   4, left rail positive
+Checked        wide gauge, narrow gauge, cant, total cant, 52.8 ft twist
+
+SPEED LIMITS: 2
+From            To              Odometer   Length   Speed
+12.4500 Bypass  12.4550 Bypass     211.2  26.4 ft  40 mph
+12.4700 Bypass  12.4700 Bypass     316.8     0 ft  60 mph
+
+DEFECTS: 2
+From            To              Odometer   Length  Defect         Worst  Design  Worst at         Speed
+12.4500 Bypass  12.4550 Bypass     211.2  26.4 ft  cant          2.5 in    4 in  12.4550 Bypass  40 mph
+12.4700 Bypass  12.4700 Bypass     316.8     0 ft  wide gauge  57.75 in       -  12.4700 Bypass  60 mph
+
+UNMEASURED: none
+
+MILEPOST JUMPS: 1
+At            Becomes         Odometer  Numbers
+12.5000 West  12.4500 Bypass     211.2  repeat
+```
+
+Design is the design cant at a `cant` defect's worst reading, which is the one furthest from it. It is signed as the survey is, and Worst is the reading as measured.
+
+**A wrong `--start` or a drifting odometer shifts the design against the readings.** Where the cant ramps up or down, sound track can then be reported as a defect, and a real defect can be missed. Gauge, twist and total cant don't depend on the design.
 
 ## Reading the report
 - **SPEED LIMITS** is what governs: the lowest speed of the defects on each piece of track. DEFECTS gives each defect's own speed.
@@ -60,10 +105,10 @@ It exits with 0 after a report, whatever that found, with 2 if a file or an opti
 A **WARNING** at the end of the heading means that the track may be worse than the report says. It changes nothing that is found, and the exit code is still 0. They come in this order:
 1. Most samples are closer than `--spacing`, so missing rows may go unnoticed.
 2. A twist is shorter than `--spacing`. It is still checked, with the cant taken to run straight between samples. So a rise of 3 in between samples 10 ft apart counts as a 3 ft twist of 0.9 in, though it could be all 3. Each such length gets a line, in the order of the Checked line.
-3. The survey doesn't end in a line break, so it may have been cut off. It is read as it is, since some whole files end that way too, but a last cant of 3 could have been 3.9. A survey that was cut exactly at a line's end can't be noticed, so check that the heading's Survey line reaches as far as the car ran. The limits and the mileposts get no such warning.
+3. The survey doesn't end in a line break, so it may have been cut off. It is read as it is, since some whole files end that way too, but a last cant of 3 could have been 3.9. A survey that was cut exactly at a line's end can't be noticed, so check that the heading's Survey line reaches as far as the car ran. The other files get no such warning.
 
 ## The files
-All three are CSV in UTF-8 with a header, as in example/. Other columns are ignored. Each row has to be on one line, so that a stray quote can't hide a row. Feet have up to 3 decimal places, and inches and mileposts up to 4.
+All four are CSV in UTF-8 with a header, as in example/. Other columns are ignored. Each row has to be on one line, so that a stray quote can't hide a row. Feet have up to 3 decimal places, and inches and mileposts up to 4.
 
 **The survey** has `distance_ft`, `gauge_in` and `cant_in`. Distance has to increase. A reading that is empty, `NA` or `NaN` means that its sensor gave no data.
 
@@ -72,16 +117,22 @@ All three are CSV in UTF-8 with a header, as in example/. Other columns are igno
 | `check` | The deviation |
 |-|-|
 | `wide_gauge`, `narrow_gauge` | How far the gauge is above, or below, the nominal one. |
-| `cant` | The cant, on either rail, measured from level. There is no design cant, so a table for curved track has to allow for its superelevation. |
-| `total_cant` | The cant, on either rail, measured from level. Under UNMEASURED, "cant, twist" covers it. |
-| `twist` | The change in cant between the two ends of `length_ft`. It isn't warp, which is the largest difference between any two points within the length, and can be more. A table may have several lengths. |
+| `cant` | How far the cant is from its design, above or below. Without `--curves`, the design is level. |
+| `total_cant` | The cant, on either rail, measured from level whatever the design. Under UNMEASURED, "cant, twist" covers it. |
+| `twist` | The change in the measured cant between the two ends of `length_ft`, even on a ramp that was meant. It isn't warp, which is the largest difference between any two points within the length, and can be more. A table may have several lengths. |
 
 A gauge limit is measured from the nominal gauge, so where a rule book says 57.5 in on standard gauge, write 1. A table is refused if a `wide_gauge` or `narrow_gauge` row has an `over_in` of half the nominal gauge or more.
 
 **The mileposts** have `section`, `from_mp` and `to_mp`. List the line's sections in their order along the track, each with its own name and with rising mileposts. Start a new one wherever the numbers jump or repeat. In the example, West's 12.5 is the same spot as Bypass's 12.45. A line that was never rerouted has one row. Names that look alike in different alphabets, such as Main with a Latin a and with a Cyrillic one, are accepted as two names, though a crew couldn't tell them apart.
 
+**The curves** have `section`, `milepost` and `cant_in`. Each row gives the design cant at one point, in order along the line, so a plain curve takes four: level, full cant, full cant, level. Positive cant means that the left rail is higher, looking toward rising mileposts, whichever way the car ran. The section may be empty unless the milepost could be two places, and points may lie beyond the survey. Between two points the design changes evenly with distance along the track, also across a milepost jump. Before the first and after the last, it is level. The file is refused if:
+- a point could be two places, or none;
+- a point isn't further along the track than the one before (a section's end and the next one's start are one place);
+- a cant is missing, or beyond 100 in;
+- the first or last cant isn't 0, or there are no points.
+
 ## How sure it is
-The proofs start from the samples, limits and sections once they have been read, and end at the lists that the report prints. They cover any run that finishes.
+The proofs start from the samples, limits, sections and curve points once they have been read, and end at the lists that the report prints. They cover any run that finishes.
 
 **Proved of the readings:**
 - No gauge or cant is lost or changed, and each gets the deviation in the table above.
@@ -90,6 +141,7 @@ The proofs start from the samples, limits and sections once they have been read,
 
 **Proved of the defects and speed limits:**
 - Each over-limit reading is in just one defect of its check. It lies in a speed limit too, and neither is faster than the table allows for it. A larger deviation never gets a higher speed.
+- A gauge, cant or total cant reading is in a defect of that check exactly when its deviation is more than the table allows.
 - A twisted length with unbroken cant and a sample at either end is held to the table's speed from end to end, whichever way the car ran.
 - Each defect is a whole run of over-limit samples, with no missing reading or row inside it. Its worst reading sets its speed, and its ends come from distance traveled alone.
 - The speed limits are in order and share at most an end. Each place gets the lowest speed of the defects on it, and a place with no defect gets no limit.
@@ -105,6 +157,12 @@ The proofs start from the samples, limits and sections once they have been read,
 - Two places that are a foot or more apart never get the same milepost and section.
 - The jumps that are listed are those that the car passed, with the right distance and mileposts.
 
+**Proved of the curves:**
+- A milepost and section are only placed on the line if they can mean just one place. The points that are accepted are in order along the track, and begin and end level.
+- The design at each sample's exact place is on the straight line between the points on each side, to the nearest 0.0001 in with halves away from zero. It is level beyond the points.
+- Each place has the same design cant, on the same rail, whichever way the car ran, whichever rail it calls positive and however the mileposts jump or repeat.
+- Curves never change a gauge, twist or total cant defect, or an unmeasured stretch.
+
 **Proved of the table and the warnings:**
 - No report is made from a table whose gauge limits, as they were read, include one of half the nominal gauge or more.
 - The list of warnings has each of the table's twists that is shorter than `--spacing`, and none of its others. It has the cut-off warning exactly when the survey was found not to end in a line break.
@@ -112,13 +170,14 @@ The proofs start from the samples, limits and sections once they have been read,
 
 **Only tested:**
 - Reading the files and options, passing them to the proved code, and printing the report. That includes noticing how the survey ends, which line a refusal names, and that a gauge limit under half the nominal gauge is accepted.
+- That each row of the curves file becomes its point, that a good file is accepted, and the Design column.
 - That a length of twist with no sample at either end is never worse than those that are looked at.
-- Matching `--section` to a section's name, and refusing names that differ only in case, spaces or invisible characters.
+- Matching `--section` or a point's section to a section's name, and refusing names that differ only in case, spaces or invisible characters.
 - The order of the defects, unmeasured stretches and jumps, which of equally bad readings is given, and the joining of equal speed limits.
 - Which section names a place right at a jump, and whether a jump is called a repeat.
 - The warning about dense samples, the order of the warnings, and that the report's tables are exactly the same with one as without.
 - That no input makes it crash. Sizes, ranges and overflow that aren't proved are checked as it runs, and would stop it with no report.
 
-Besides examples, the warnings and all four of the report's tables are compared with a slow model, on generated surveys, tables of limits, lines and odometer readings. All the test data is made up.
+Besides examples, the warnings and all four of the report's tables are compared with a slow model, on generated surveys, tables of limits, lines, curves and odometer readings. All the test data is made up.
 
-The files are held in memory. A 400-mile survey with a sample at each foot took half a second and 210 MB. With a defect every few feet, it took 3 seconds and 1.5 GB.
+The files are held in memory. A 400-mile survey with a sample at each foot took half a second and 210 MB. With a defect every few feet, it took 3 seconds and 1.5 GB. Adding 4,000 curves makes little difference, unless the line has hundreds of sections: with 200, they add a second.

@@ -1,5 +1,5 @@
 #!/bin/sh
-# Runs the built program, $PROGRAM, on the example in README.md.
+# Runs the built program, $PROGRAM, on the examples in README.md.
 set -e
 
 example=$(dirname "$0")/../example
@@ -10,6 +10,11 @@ report() {
 
 report > out
 diff "$example/report.txt" out
+
+"$PROGRAM" "$example/curved/survey.csv" --limits "$example/curved/limits.csv" \
+  --mileposts "$example/mileposts.csv" --start 12.46 --section West --direction up --spacing 26.4 \
+  --curves "$example/curved/curves.csv" --positive-rail left > out
+diff "$example/curved/report.txt" out
 
 # A report that couldn't be written mustn't pass for one that found nothing.
 if [ -w /dev/full ]; then
