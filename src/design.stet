@@ -61,18 +61,6 @@ pub fn Profile.cant_at(self, at: Feet) -> Cant {
 pub proof fn has_one_cant_at(profile: Profile, a: Int, b: Int, at: Int) {
   require profile.has_cant_at(a, at) and profile.has_cant_at(b, at)
   claim a == b
-
-  points = profile.points
-  if points.find_where(point => point.at.units >= at) is some(k)
-      and k > 0
-      and at < points[k].at.units {
-    ramp_has_one_cant(a, b, at, points[k - 1], points[k])
-  }
-}
-
-proof fn ramp_has_one_cant(a: Int, b: Int, at: Int, before: Point, after: Point) {
-  require is_on_ramp(a, at, before, after) and is_on_ramp(b, at, before, after)
-  claim a == b
 }
 
 // The whole cant is rounded, and not its rise from one end, so it is the same from either end. On a

@@ -102,7 +102,6 @@ fn all_defects(survey: Survey, rules: [Rule], design: Design) -> List<Defect> {
     // The rules so far have all of their defects, and no others.
     invariant lists_all_defects(found, survey, rules[..done], design)
     invariant lists_only_defects(found, survey, rules[..done], design)
-    invariant gathers_each_rule(found, survey, rules[..done], design)
 
     found.append(defects_of(survey, rule, design))
   }

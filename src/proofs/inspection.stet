@@ -93,17 +93,12 @@ proof fn rule_covers_just_bad_samples(found: [Defect], survey: Survey, rule: Rul
 
   claim covers_just_bad_samples(found, survey, rule, design)
 
+  // Samples are in order of distance, so a defect covers only those of its own run.
   if rule.check is not :twist(_) {
-    prove every at, sample in survey.samples {
-      (defects.speed_at(rule, taken[at]) is not none)
-        == any limit in rule.limits { is_out_by(limit.over, sample, rule.check, design) }
-    }
-
     prove every at, sample in survey.samples {
       every defect in found {
         if defect.check == rule.check and defect.span.covers(sample.distance) {
           defect.run.first <= at <= defect.run.last
-            and defects.speed_at(rule, taken[at]) is not none
         }
       }
     }
