@@ -6,6 +6,7 @@ const example_survey: [u8] = embed "../example/survey.csv"
 const example_limits: [u8] = embed "../example/limits.csv"
 const example_mileposts: [u8] = embed "../example/mileposts.csv"
 const example_report: [u8] = embed "../example/report.txt"
+const example_curves: [u8] = embed "../example/curved/curves.csv"
 
 fn with_tool(scene: fn()) {
   files = [
@@ -132,28 +133,46 @@ test "the report warns of a spacing that would hide missing rows" with scenarios
 
 type Input = survey | limits | mileposts
 
-// Changes one byte of one of the example's files, or cuts the file off there.
+// Changes one byte of a file, or cuts it off there.
+fn damaged(file: [u8], position: u16, new_byte: u8?) -> List<u8> {
+  var bytes = copy file
+  at = Int(position) % bytes.size
+  if new_byte is some(byte) { bytes[at] = byte } else { bytes.truncate(at) }
+  bytes
+}
+
+fn expect_report_or_refusal(outcome: CommandResult) {
+  if outcome.exit_code == 0 {
+    expect outcome.stdout.contains("MILEPOST JUMPS") and outcome.stderr == ""
+  } else {
+    expect outcome.exit_code == 2 and outcome.stdout == "" and outcome.stderr.lines().size == 1
+  }
+}
+
 test "a damaged file gives a report or a refusal, and never a crash" (
   input: Input,
   position: u16,
   new_byte: u8?,
 ) with scenarios {
-  var bytes = copy match input {
+  file = match input {
     :survey => example_survey
     :limits => example_limits
     :mileposts => example_mileposts
   }
 
-  at = Int(position) % bytes.size
-  if new_byte is some(byte) { bytes[at] = byte } else { bytes.truncate(at) }
   with_tool(() => {
-    write_file("{input.name}.csv", bytes)
-    outcome = run_with("--start 12.45 --section West --direction up --spacing 10")
-    if outcome.exit_code == 0 {
-      expect outcome.stdout.contains("MILEPOST JUMPS") and outcome.stderr == ""
-    } else {
-      expect outcome.exit_code == 2 and outcome.stdout == "" and outcome.stderr.lines().size == 1
-    }
+    write_file("{input.name}.csv", damaged(file, position, new_byte))
+    expect_report_or_refusal(run_with("--start 12.45 --section West --direction up --spacing 10"))
+  })
+}
+
+test "a damaged curves file gives a report or a refusal too" (position: u16, new_byte: u8?)
+    with scenarios {
+  with_tool(() => {
+    write_file("curves.csv", damaged(example_curves, position, new_byte))
+    expect_report_or_refusal(
+      run_with("--start 12.45 --section West --direction up --spacing 10 {left_positive}")
+    )
   })
 }
 
