@@ -1,11 +1,11 @@
 # Notes
 
 ## Open questions
-None.
+- Should `--join` stop at missing data? Its ticket joins any two defects of a check that are near enough, and doesn't mention missing data, but SPEC.md and rule 2 say that a defect never reaches across it. The rule is kept: two defects stay apart, however near, if their sensor gave no data between them. The track between them is unmeasured, and gets no speed from them.
 
 ## Rules that must always hold
 1. Every over-limit reading is in a defect, whose speed is no higher than the table allows for that reading.
-2. Consecutive over-limit samples are one defect, but a defect never reaches across missing data.
+2. Consecutive over-limit samples are one defect, but a defect never reaches across missing data, even with `--join`.
 3. Track where a sensor gave no data is reported as unmeasured, and is never passed off as good.
 4. No twist is computed across missing data.
 5. Where defects overlap, the lowest speed governs.
@@ -14,13 +14,15 @@ None.
 8. No report is made from a table with a gauge limit of half the nominal gauge or more.
 9. A report always warns of each twist that is shorter than the spacing, and of a survey that doesn't end in a line break.
 10. A warning never changes a defect, a speed limit or an unmeasured stretch.
-11. A reading is in a cant defect exactly when it is further from its design than the table allows.
+11. A reading is in a cant defect exactly when it is further from its design than the table allows. With `--join`, that holds for the parts that are joined.
 12. Each place has the same design cant, on the same rail, whichever way the car ran and however the mileposts jump or repeat.
 13. Curves never change a gauge, twist or total cant defect, or an unmeasured stretch.
+14. Each defect that is found without `--join` lies within just one defect of its check that is found with it.
+15. Joining never raises or removes a speed limit on any piece of track.
 
 ## Other rules
 - Each check makes its own defects, so wide gauge followed at once by narrow gauge is two. Cant that flips from one side of its design to the other while over the limit is one, and so is total cant that flips from one rail to the other. A curve's points don't split a defect.
-- One sensor's missing data doesn't split the other sensor's defects.
+- One sensor's missing data doesn't split the other sensor's defects, or keep them from being joined. Nor does another check's defect between them.
 - A cant defect's worst reading is the one furthest from its design. Of equally bad readings in a defect, the first is given as its worst.
 - The design cant is taken at each sample's exact place, and not at the rounded milepost that the report gives. It is rounded to the nearest 0.0001 in, with halves away from zero.
 - A curves file with one point, whose cant is 0, is accepted, and means that the whole line is level.
@@ -28,7 +30,7 @@ None.
 - NOT CHECKED only names total cant in a run with `--curves`.
 - Twist is taken over every length that has a sample at either end. If the other end is between two samples, the cant there is taken on the straight line between them, and the twist is rounded up to 0.0001 in.
 - A sample's twist is the worst of the lengths that end at it, or since the sample before it. A defect covers all the lengths of its samples, and its "Worst at" is the far end of the worst one.
-- Two twist defects of one length can overlap, since each covers the track that it was measured over.
+- Without `--join`, two twist defects of one length can overlap, since each covers the track that it was measured over.
 - Speed limits that touch are joined if their speeds are equal. Where two meet, the lower holds at the shared point.
 - An unmeasured stretch reaches from the last reading before it to the first one after it, or to an end of the survey. A sensor's gaps are listed even if the table has no limits for it.
 - A place right at a milepost jump is named on the section that the car is entering.
