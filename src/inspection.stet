@@ -4,6 +4,7 @@ part inspection_terms, proofs/inspection
 import ./defects { Defect }
 import ./design { Design }
 import ./gaps
+import ./joining
 import ./limits { Check, Rule }
 import ./survey { Sample, Survey }
 import ./twist
@@ -18,14 +19,15 @@ pub data Unmeasured { span: Span, missing: Missing }
 // Each list is in the order of travel.
 pub data Findings { defects: List<Defect>, zones: List<Zone>, unmeasured: List<Unmeasured> }
 
-pub fn inspect(survey: Survey, rules: [Rule], design: Design) -> Findings {
+// With `join`, a check's defects that are no further apart than that become one.
+pub fn inspect(survey: Survey, rules: [Rule], design: Design, join: Length?) -> Findings {
   // The defects are just those that the table calls for, each listed once.
   claim lists_all_defects(result.defects, survey, rules, design)
-  claim lists_only_defects(result.defects, survey, rules, design)
+  claim if join is none { lists_only_defects(result.defects, survey, rules, design) }
   claim if limits.has_each_check_once(rules) { defects.are_distinct(result.defects) }
 
   // A gauge or cant is in a defect exactly when it is out by more than the table allows.
-  claim if limits.has_each_check_once(rules) {
+  claim if join is none and limits.has_each_check_once(rules) {
     every rule in rules {
       covers_just_bad_samples(result.defects, survey, rule, design)
     }
@@ -60,12 +62,12 @@ pub fn inspect(survey: Survey, rules: [Rule], design: Design) -> Findings {
   claim every zone in result.zones { survey.includes(zone.span) }
   claim every stretch in result.unmeasured { survey.includes(stretch.span) }
 
-  found = all_defects(survey, rules, design)
+  found = all_defects(survey, rules, design, join)
   limited = zones.governing(as_zones(found))
   stretches = unmeasured(survey, rules)
   proof defects_are_on_measured_track(found, stretches, survey, rules, design)
   proof zones_cover_bad_track(found, limited, survey, rules, design)
-  prove if limits.has_each_check_once(rules) {
+  prove if join is none and limits.has_each_check_once(rules) {
     every rule in rules { covers_just_bad_samples(found, survey, rule, design) }
   } by {
     just_bad_samples_are_covered(found, survey, rules, design)
@@ -75,9 +77,16 @@ pub fn inspect(survey: Survey, rules: [Rule], design: Design) -> Findings {
 }
 
 // Curves only matter to the check that is measured from them.
-pub proof fn curves_change_only_cant(survey: Survey, rules: [Rule], a: Design, b: Design) {
+pub proof fn curves_change_only_cant(
+  survey: Survey,
+  rules: [Rule],
+  a: Design,
+  b: Design,
+  join: Length?,
+) {
   require a.gauge == b.gauge
-  claim if inspect(survey, rules, a) returns with_a and inspect(survey, rules, b) returns with_b {
+  claim if inspect(survey, rules, a, join) returns with_a
+      and inspect(survey, rules, b, join) returns with_b {
     with_a.unmeasured == with_b.unmeasured
       and every defect in with_a.defects { defect.check is :cant or with_b.defects.has(defect) }
   }
@@ -91,26 +100,28 @@ pub proof fn curves_change_only_cant(survey: Survey, rules: [Rule], a: Design, b
   }
 }
 
-fn all_defects(survey: Survey, rules: [Rule], design: Design) -> List<Defect> {
+fn all_defects(survey: Survey, rules: [Rule], design: Design, join: Length?) -> List<Defect> {
   claim lists_all_defects(result, survey, rules, design)
-  claim lists_only_defects(result, survey, rules, design)
+  claim if join is none { lists_only_defects(result, survey, rules, design) }
   claim if limits.has_each_check_once(rules) { defects.are_distinct(result) }
-  claim gathers_each_rule(result, survey, rules, design)
+  claim gathers_each_rule(result, survey, rules, design, join)
 
   var found = List<Defect>()
   for done, rule in rules {
     // The rules so far have all of their defects, and no others.
     invariant lists_all_defects(found, survey, rules[..done], design)
-    invariant lists_only_defects(found, survey, rules[..done], design)
+    invariant if join is none { lists_only_defects(found, survey, rules[..done], design) }
 
-    found.append(defects_of(survey, rule, design))
+    found.append(defects_of(survey, rule, design, join))
   }
 
   found.sorted_by(defect => defect.span.from.units)
 }
 
-fn defects_of(survey: Survey, rule: Rule, design: Design) -> List<Defect> {
-  defects.find(survey, rule, defects.readings(survey, rule.check, design))
+fn defects_of(survey: Survey, rule: Rule, design: Design, join: Length?) -> List<Defect> {
+  readings = defects.readings(survey, rule.check, design)
+  parts = defects.find(survey, rule, readings)
+  if join is some(within) { joining.join(parts, survey, readings, within) } else { parts }
 }
 
 fn as_zones(found: [Defect]) -> List<Zone> {

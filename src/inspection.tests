@@ -4,7 +4,7 @@ import ./survey
 fn inspected(rows: Str) -> Findings {
   rules = limits.parse("check,length_ft,over_in,speed_mph\nwide_gauge,,1,10\ntwist,2,1,40", 56)
   track = survey.parse("distance_ft,gauge_in,cant_in\n{rows.replace(" ", "\n")}", 1)
-  inspect(track, rules, Design { gauge: 56 })
+  inspect(track, rules, Design { gauge: 56 }, none)
 }
 
 test "defects of different kinds keep their own speeds, and the lowest governs" {

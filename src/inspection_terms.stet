@@ -34,14 +34,21 @@ pub spec fn lists_only_defects(
 
 // Whether the defects are just those that are found for each rule, down to which of equally bad
 // readings each has as its worst.
-spec fn gathers_each_rule(found: [Defect], survey: Survey, rules: [Rule], design: Design) -> Bool {
+spec fn gathers_each_rule(
+  found: [Defect],
+  survey: Survey,
+  rules: [Rule],
+  design: Design,
+  join: Length?,
+) -> Bool {
   (every rule in rules {
-    defects_of(survey, rule, design) returns _
-      and every defect in defects_of(survey, rule, design) { found.has(defect) }
+    defects_of(survey, rule, design, join) returns _
+      and every defect in defects_of(survey, rule, design, join) { found.has(defect) }
   })
     and every defect in found {
       any rule in rules {
-        defects_of(survey, rule, design) returns _ and defects_of(survey, rule, design).has(defect)
+        defects_of(survey, rule, design, join) returns _
+          and defects_of(survey, rule, design, join).has(defect)
       }
     }
 }

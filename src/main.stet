@@ -25,6 +25,7 @@ data Options {
   gauge: Gauge = 56.5,   // the nominal gauge
   curves: cli.File?,     // CSV with the columns section, milepost, cant_in
   positive_rail: Rail?,  // the higher rail when the survey's cant is positive, as the car faces
+  join: Length?,         // join a check's defects that are no further apart than this
 }
   where curves is none or positive_rail is not none,
     "missing --positive-rail, which is needed with a curves file",
@@ -38,7 +39,8 @@ Options is cli.Cli {
   direction as "--direction",
   spacing as "--spacing FEET",
   gauge as "--gauge INCHES",
-  positive_rail as "--positive-rail"
+  positive_rail as "--positive-rail",
+  join as "--join FEET"
 }
 
 // Why no report can be made, in words for the user.
@@ -69,8 +71,8 @@ fn make_report(options: Options) -> Text {
   }
 
   design = Design { gauge: options.gauge, curves: load_curves(options, line, path) }
-  findings = inspection.inspect(measured, rules, design)
-  report.write(measured, rules, design, path, findings)
+  findings = inspection.inspect(measured, rules, design, options.join)
+  report.write(measured, rules, design, options.join, path, findings)
 }
 
 fn main() -> u8 {

@@ -9,12 +9,19 @@ import ./survey { Survey }
 import ./units { Length, Mph, Span, feet_text, inches_text }
 import ./zones { Zone }
 
-pub fn write(survey: Survey, rules: [Rule], design: Design, route: Route, found: Findings) -> Text {
+pub fn write(
+  survey: Survey,
+  rules: [Rule],
+  design: Design,
+  join: Length?,
+  route: Route,
+  found: Findings,
+) -> Text {
   // A limit that is a whole gauge would find nothing, and bad track would be reported as good.
   proved require limits.has_no_whole_gauge(rules, design.gauge)
 
   parts = [
-    heading(survey, rules, design, route),
+    heading(survey, rules, design, join, route),
     speed_limits(found.zones, route),
     defect_list(found.defects, design, route),
     unmeasured_list(found.unmeasured, route),
@@ -24,7 +31,7 @@ pub fn write(survey: Survey, rules: [Rule], design: Design, route: Route, found:
   parts.join("\n")
 }
 
-fn heading(survey: Survey, rules: [Rule], design: Design, route: Route) -> Text {
+fn heading(survey: Survey, rules: [Rule], design: Design, join: Length?, route: Route) -> Text {
   ends = "{route.place(survey.start()).text()} to {route.place(survey.end()).text()}"
   length = feet_text(survey.end() - survey.start())
   var rows: List<List<Text>> = [
@@ -38,6 +45,7 @@ fn heading(survey: Survey, rules: [Rule], design: Design, route: Route) -> Text 
     rows.push(["Curve points", "{points}, {curves.positive_rail.name} rail positive"])
   }
 
+  if join is some(within) { rows.push(["Joined within", "{feet_text(within)} ft"]) }
   rows.push(["Checked", rules.map(rule => rule.check.title()).join(", ")])
   skipped = not_checked(rules, design)
   if not skipped.is_empty() {
