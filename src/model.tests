@@ -82,6 +82,14 @@ data Laid { trip: Trip, pieces: List<Piece>, last_tick: Int, plan: Plan? }
 // Which of the files lack their last line break. That may add a warning, and changes nothing else.
 data Unended { survey: Bool = false, limits: Bool = false, line: Bool = false }
 
+// The length for --join, which is on or a thousandth of a foot off some number of ticks.
+type JoinTicks = Int where 0 <= it <= 15
+type Hair = Int where -1 <= it <= 1
+data Reach { ticks: JoinTicks, hair: Hair }
+
+fn Reach.thousandths(self) -> Int { max(@ticks * 52_800 + @hair, 1) }
+fn Reach.text(self) -> Text { decimal(@thousandths(), 3).without_trailing_zeros() }
+
 // The checks that the table has, in the order that it first names them.
 fn kinds_in(limits: [Row]) -> List<Kind> { Set.of(limits.map(row => row.kind)).keys() }
 
@@ -169,6 +177,30 @@ fn model_defects(points: [Point], limits: [Row]) -> List<Found> {
   }
 
   all.sorted_by(found => found.from)
+}
+
+// Takes each defect in the order that they are listed, and adds it to any before it that is in
+// reach.
+fn model_joined(parts: [Found], points: [Point], reach: Reach) -> List<Found> {
+  var all = List<Found>()
+  for part in parts {
+    is_gauge = part.kind is :wide | :narrow
+    missing = holes(points, point => (if is_gauge { point.gauge } else { point.cant }) is not none)
+    near = all.find_where(other => {
+      other.kind == part.kind
+        and (part.from - other.to) * 52_800 <= reach.thousandths()
+        and not missing.any(((from, to)) => other.from < to and from < part.to)
+    })
+
+    if near is some(at) {
+      worse = if part.taken.sixths > all[at].taken.sixths { part } else { all[at] }
+      all[at] = Found { ..worse, from: all[at].from, to: part.to }
+    } else {
+      all.push(part)
+    }
+  }
+
+  all
 }
 
 fn laid_out(trip: Trip, last_tick: Int, plan: Plan? = none) -> Laid {
@@ -377,9 +409,9 @@ fn warning_lines(points: [Point], limits: [Row], unended: Unended) -> List<Text>
 }
 
 // All that the heading has after it says what was and wasn't checked.
-fn end_of_heading(report: Str, laid: Laid) -> List<Text> {
+fn end_of_heading(report: Str, checked_line: Int) -> List<Text> {
   report.cut_text("\n\n").0
-    .lines()[if laid.plan is none { 4 } else { 5 }..]
+    .lines()[checked_line + 1..]
     .filter(line => not line.starts_with("NOT CHECKED"))
     .map(line => "{line}")
 }
@@ -465,9 +497,16 @@ fn saved(file: Str, is_unended: Bool) -> Str {
 }
 
 // What the real command prints.
-fn report_on(points: [Point], limits: [Row], laid: Laid, unended: Unended = Unended {}) -> Text {
+fn report_on(
+  points: [Point],
+  limits: [Row],
+  laid: Laid,
+  unended: Unended = Unended {},
+  reach: Reach? = none,
+) -> Text {
   start = place(0, laid).replace(" ", " --section ")
   var options = "--gauge 56 --spacing {feet(spacing)} --start {start} --direction {direction(laid)}"
+  if reach is some(given) { options += " --join {given.text()}" }
   var report = ""
   scenarios.run(main.main, autostart: false, () => {
     write_file("s", saved(survey_file(points, laid), unended.survey))
@@ -496,21 +535,28 @@ fn expect_models_report(
   trip: Trip,
   unended: Unended = Unended {},
   plan: Plan? = none,
+  reach: Reach? = none,
 ) {
   var points = points_of(samples)
   laid = laid_out(trip, points[points.size - 1].tick, plan)
   for edit point in points { point.design = design_at(point.tick, laid) else 0 }
-  report = report_on(points, limits, laid, unended)
+  report = report_on(points, limits, laid, unended, reach)
 
   ends = "{place(0, laid)} to {place(laid.last_tick, laid)}, {feet(laid.last_tick)} ft"
   expect report.starts_with("Survey         {ends}, mileposts going {direction(laid)}\n")
-  expect end_of_heading(report, laid) == warning_lines(points, limits, unended)
+  checked_line = 3 + [plan is not none, reach is not none].count(has_line => has_line)
+  expect end_of_heading(report, checked_line) == warning_lines(points, limits, unended)
   if plan is some(given) {
     expect report.lines()[3]
       == "Curve points   {stakes_of(given, laid).size}, {rail(given)} rail positive"
   }
 
-  all = model_defects(points, limits)
+  var all = model_defects(points, limits)
+  if reach is some(given) {
+    expect report.lines()[checked_line - 1] == "Joined within  {given.text()} ft"
+    all = model_joined(all, points, given)
+  }
+
   expect rows_of(report, "DEFECTS") == all.map(found => defect_row(found, laid))
   expect rows_of(report, "SPEED LIMITS") == speed_rows(all, laid)
   expect rows_of(report, "UNMEASURED") == unmeasured_rows(points, limits, laid)
@@ -617,6 +663,35 @@ test "the report matches the model on a long survey with curves" (
 
   plan = Plan { is_left_positive, first_tick: 0, bends }
   expect_models_report(long_survey(seed), full_table + more, trip, plan: plan)
+}
+
+test "the report matches the model for any --join" (
+  first: Drawn,
+  others: List<Drawn>,
+  rows: List<Row>,
+  trip: Trip,
+  plan: Plan?,
+  reach: Reach,
+) with scenarios {
+  limits = without_conflicts(rows + full_table)
+  expect_models_report([first] + others, limits, trip, plan: plan, reach: reach)
+}
+
+test "the report matches the model on a long survey with --join" (
+  seed: u64,
+  trip: Trip,
+  plan: Plan?,
+  reach: Reach,
+) with scenarios {
+  more: List<Row> = [
+    Row { kind: :cant, over: 1, speed: 50 },
+    Row { kind: :total, over: 2, speed: 10 },
+    Row { kind: :twist(1), over: 0, speed: 40 },
+    Row { kind: :twist(7), over: 2, speed: 25 },
+    Row { kind: :twist(7), over: 3, speed: 0 },
+  ]
+
+  expect_models_report(long_survey(seed), full_table + more, trip, plan: plan, reach: reach)
 }
 
 // This doesn't ask which lengths the program looks at. It lays one down at every tick, as a crew
