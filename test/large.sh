@@ -31,6 +31,27 @@ grep -qx "SPEED LIMITS: $((2112 * (3 + 9)))" out
 grep -qx 'UNMEASURED: 2112' out
 grep -q '^Survey .* 0.0000 West to 389.9998 East, 2111999 ft' out
 
+# Joined, the wide gauge is one defect from each gap to the next, and a bump is one for each length
+# of twist. The shorter twist is the slowest, and cuts the wide gauge's zone in two.
+"$PROGRAM" survey.csv --limits limits.csv --mileposts mileposts.csv \
+  --start 0 --direction up --spacing 1 --join 1000000000 > out
+
+grep -qx "DEFECTS: $((2112 * 3 + 1))" out
+grep -qx "SPEED LIMITS: $((2112 * 3 + 1))" out
+grep -qx 'UNMEASURED: 2112' out
+
+# The longest chain: every other sample has wide gauge, with no gaps.
+awk 'BEGIN {
+  print "distance_ft,gauge_in,cant_in"
+  for (d = 0; d < 2112000; d++) print d "," (d == 1056000 ? 58 : d % 2 ? 56.5 : 57.75) ",0"
+}' > survey.csv
+
+"$PROGRAM" survey.csv --limits limits.csv --mileposts mileposts.csv \
+  --start 0 --direction up --spacing 1 --join 2 > out
+
+grep -qx 'DEFECTS: 1' out
+grep -q ' 2111998 ft  wide gauge  58 in  200.0000 West  25 mph$' out
+
 # The same length of track, with a curve of 4 in every tenth of a mile, on alternate rails. Each has
 # a dip of 1.5 in. The ramps are 26.4 ft long, and too gentle for a twist.
 cat > limits.csv <<END
