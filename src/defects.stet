@@ -14,6 +14,14 @@ pub data Reading { from: Distance, at: Distance, value: Inches, deviation: Inche
 // `run` is the over-limit samples, and `span` is the track that they were measured over.
 pub data Defect { check: Check, run: Run, span: Span, worst: Reading, speed: Mph }
 
+// Which samples this check's sensor read.
+pub fn has_data(survey: Survey, check: Check) -> List<Bool> {
+  match check {
+    :wide_gauge | :narrow_gauge => survey.has_gauge()
+    :cant | :total_cant | :twist(_) => survey.has_cant()
+  }
+}
+
 // Whether there is data for this check at a sample.
 pub spec fn is_measured_at(survey: Survey, at: Int, check: Check) -> Bool {
   0 <= at < survey.samples.size and match check {

@@ -119,9 +119,9 @@ fn all_defects(survey: Survey, rules: [Rule], design: Design, join: Length?) -> 
 }
 
 fn defects_of(survey: Survey, rule: Rule, design: Design, join: Length?) -> List<Defect> {
-  readings = defects.readings(survey, rule.check, design)
-  parts = defects.find(survey, rule, readings)
-  if join is some(within) { joining.join(parts, survey, readings, within) } else { parts }
+  parts = defects.find(survey, rule, defects.readings(survey, rule.check, design))
+  within = join else return parts
+  joining.join(parts, survey, defects.has_data(survey, rule.check), within)
 }
 
 fn as_zones(found: [Defect]) -> List<Zone> {

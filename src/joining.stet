@@ -1,16 +1,16 @@
 // Joins one check's nearby defects, since sensor noise breaks one bad spot into several.
-import ./defects { Defect, Reading }
+import ./defects { Defect }
 import ./gaps { Run }
 import ./survey { Survey }
 import ./units { Length, Span }
 
-// Takes the defects that were found in these readings, in the order of travel.
-pub fn join(parts: [Defect], survey: Survey, readings: [Reading?], within: Length) -> List<Defect> {
+// Takes the check's defects in the order of travel, and which samples its sensor read.
+pub fn join(parts: [Defect], survey: Survey, has_data: [Bool], within: Length) -> List<Defect> {
   var joined = List<Defect>(), next = 0
   while next < parts.size {
     first = next
     next += 1
-    while next < parts.size and can_join(parts[next - 1], parts[next], survey, readings, within) {
+    while next < parts.size and can_join(parts[next - 1], parts[next], survey, has_data, within) {
       next += 1
     }
 
@@ -25,12 +25,12 @@ fn can_join(
   earlier: Defect,
   later: Defect,
   survey: Survey,
-  readings: [Reading?],
+  has_data: [Bool],
   within: Length,
 ) -> Bool {
   if later.span.from - earlier.span.to > within { return false }
   for at in earlier.run.last + 1..later.run.first + 1 {
-    if readings[at] is none or survey.skips_before(at) { return false }
+    if not has_data[at] or survey.skips_before(at) { return false }
   }
 
   true

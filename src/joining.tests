@@ -9,7 +9,9 @@ fn joined(check: Check, within: Length, rows: Str) -> Text {
   rule = Rule { check, limits: [Limit { over: 1, speed: 40 }, Limit { over: 2, speed: 10 }] }
   taken = defects.readings(track, check, Design { gauge: 56 })
   parts = defects.find(track, rule, taken)
-  join(parts, track, taken, within).map(defect => summary(defect)).join("; ")
+  join(parts, track, defects.has_data(track, check), within)
+    .map(defect => summary(defect))
+    .join("; ")
 }
 
 fn summary(defect: Defect) -> Text {
