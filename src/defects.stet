@@ -180,6 +180,50 @@ pub spec fn are_distinct(found: [Defect]) -> Bool {
   }
 }
 
+// Whether the defects are in the order of travel, and a worse one is never faster.
+pub spec fn are_of_one_check(found: [Defect]) -> Bool {
+  (every later, b in found {
+    every earlier in 0..later {
+      a = found[earlier]
+      a.run.last < b.run.first and a.span.from <= b.span.from and a.span.to <= b.span.to
+    }
+  })
+    and every a in found {
+      every b in found {
+        a.check == b.check and if a.worst.deviation <= b.worst.deviation { b.speed <= a.speed }
+      }
+    }
+}
+
+// Whether the defect covers its samples and its worst reading, and has unbroken data all along it.
+pub spec fn Defect.is_on_data(self, survey: Survey, has_data: [Bool]) -> Bool {
+  @run.last < survey.samples.size
+    and @span.from <= survey.samples[@run.first].distance
+    and @span.to == survey.samples[@run.last].distance
+    and @span.covers(@worst.at)
+    and any first in 0..@run.first + 1 {
+      survey.samples[first].distance <= @span.from
+        and gaps.is_unbroken(survey, has_data, Run { first, last: @run.last })
+    }
+}
+
+// Whether its own sensor read all of it, and it is long enough to hold any twist that it is of.
+pub spec fn Defect.is_on_measured_track(self, survey: Survey) -> Bool {
+  has_data(survey, @check) returns _
+    and @is_on_data(survey, has_data(survey, @check))
+    and if @check is :twist(length) { @span.to - @span.from >= length }
+}
+
+// Whether the part is of the same check, lies within this defect and is no slower.
+pub spec fn Defect.takes_in(self, part: Defect) -> Bool {
+  @check == part.check
+    and @run.first <= part.run.first
+    and part.run.last <= @run.last
+    and @span.from <= part.span.from
+    and part.span.to <= @span.to
+    and @speed <= part.speed
+}
+
 pub fn find(survey: Survey, rule: Rule, readings: [Reading?]) -> List<Defect> {
   require readings.size == survey.samples.size
   proved require are_in_order(readings, survey)
@@ -188,6 +232,7 @@ pub fn find(survey: Survey, rule: Rule, readings: [Reading?]) -> List<Defect> {
   claim result.map(defect => defect.run) == gaps.runs(survey, over_limit(rule, readings))
   claim every defect in result { is_defect_of(defect, survey, rule, readings) }
   claim are_distinct(result)
+  claim are_of_one_check(result)
 
   // No train is let over an over-limit reading faster than the table allows.
   claim has_every_defect(result, survey, rule, readings)
@@ -221,6 +266,7 @@ proof fn one_for_each_run(
   }
 
   claim are_distinct(found)
+  claim are_of_one_check(found)
   claim has_every_defect(found, survey, rule, readings)
 }
 
@@ -245,10 +291,8 @@ fn describe(run: Run, survey: Survey, rule: Rule, readings: [Reading?]) -> Defec
 // Its sensor gave data for all the track that a defect covers, with any length of twist behind it.
 pub proof fn lies_on_measured_track(defect: Defect, survey: Survey, rule: Rule, design: Design) {
   require is_defect_of(defect, survey, rule, readings(survey, rule.check, design))
-  claim match defect.check {
-    :wide_gauge | :narrow_gauge => gaps.is_measured(defect.span, survey, survey.has_gauge())
-    :cant | :total_cant | :twist(_) => gaps.is_measured(defect.span, survey, survey.has_cant())
-  }
+  claim defect.is_on_data(survey, has_data(survey, rule.check))
+  claim defect.is_on_measured_track(survey)
 
   run = defect.run
   prove every at in run.first..run.last + 1 { is_measured_at(survey, at, rule.check) }

@@ -65,7 +65,7 @@ pub fn inspect(survey: Survey, rules: [Rule], design: Design, join: Length?) -> 
   found = all_defects(survey, rules, design, join)
   limited = zones.governing(as_zones(found))
   stretches = unmeasured(survey, rules)
-  proof defects_are_on_measured_track(found, stretches, survey, rules, design)
+  proof defects_are_on_measured_track(found, stretches, survey)
   proof zones_cover_bad_track(found, limited, survey, rules, design)
   prove if join is none and limits.has_each_check_once(rules) {
     every rule in rules { covers_just_bad_samples(found, survey, rule, design) }
@@ -98,12 +98,21 @@ pub proof fn curves_change_only_cant(
       for_a == for_b
     }
   }
+
+  prove every rule in rules {
+    if rule.check is not :cant
+        and defects_of(survey, rule, a, join) returns for_a
+        and defects_of(survey, rule, b, join) returns for_b {
+      for_a == for_b
+    }
+  }
 }
 
 fn all_defects(survey: Survey, rules: [Rule], design: Design, join: Length?) -> List<Defect> {
   claim lists_all_defects(result, survey, rules, design)
   claim if join is none { lists_only_defects(result, survey, rules, design) }
   claim if limits.has_each_check_once(rules) { defects.are_distinct(result) }
+  claim every defect in result { defect.is_on_measured_track(survey) }
   claim gathers_each_rule(result, survey, rules, design, join)
 
   var found = List<Defect>()
@@ -111,6 +120,11 @@ fn all_defects(survey: Survey, rules: [Rule], design: Design, join: Length?) -> 
     // The rules so far have all of their defects, and no others.
     invariant lists_all_defects(found, survey, rules[..done], design)
     invariant if join is none { lists_only_defects(found, survey, rules[..done], design) }
+    invariant every defect in found {
+      any earlier in rules[..done] { defect.check == earlier.check }
+    }
+
+    invariant if limits.has_each_check_once(rules) { defects.are_distinct(found) }
 
     found.append(defects_of(survey, rule, design, join))
   }
@@ -119,7 +133,18 @@ fn all_defects(survey: Survey, rules: [Rule], design: Design, join: Length?) -> 
 }
 
 fn defects_of(survey: Survey, rule: Rule, design: Design, join: Length?) -> List<Defect> {
+  claim lists_all_defects(result, survey, [rule], design)
+  claim if join is none { lists_only_defects(result, survey, [rule], design) }
+  claim defects.are_distinct(result)
+  claim every defect in result {
+    defect.check == rule.check and defect.is_on_measured_track(survey)
+  }
+
   parts = defects.find(survey, rule, defects.readings(survey, rule.check, design))
+  prove every part in parts { part.is_on_measured_track(survey) } by {
+    defects.lies_on_measured_track(part, survey, rule, design)
+  }
+
   within = join else return parts
   joining.join(parts, survey, defects.has_data(survey, rule.check), within)
 }

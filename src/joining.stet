@@ -1,20 +1,133 @@
 // Joins one check's nearby defects, since sensor noise breaks one bad spot into several.
+part proofs/joining
+
 import ./defects { Defect }
 import ./gaps { Run }
 import ./survey { Survey }
 import ./units { Length, Span }
 
+// Whether the later defect starts soon enough, and no data is missing since the earlier one.
+pub spec fn are_near(
+  earlier: Defect,
+  later: Defect,
+  survey: Survey,
+  has_data: [Bool],
+  within: Length,
+) -> Bool {
+  later.span.from - earlier.span.to <= within
+    and every at in earlier.run.last + 1..later.run.first + 1 {
+      gaps.is_linked(survey, has_data, at)
+    }
+}
+
+// Whether each part from `first` to `last` is near the one before it, and the chain couldn't be
+// longer.
+pub spec fn is_whole_chain(
+  parts: [Defect],
+  first: Int,
+  last: Int,
+  survey: Survey,
+  has_data: [Bool],
+  within: Length,
+) -> Bool {
+  0 <= first <= last < parts.size
+    and (every k in first + 1..last + 1 {
+      are_near(parts[k - 1], parts[k], survey, has_data, within)
+    })
+    and (first == 0 or not are_near(parts[first - 1], parts[first], survey, has_data, within))
+    and (last == parts.size - 1
+      or not are_near(parts[last], parts[last + 1], survey, has_data, within))
+}
+
+// Whether the defect reaches from the first part to the last, and is rated as the first of the
+// worst of them.
+pub spec fn is_made_of(defect: Defect, parts: [Defect], first: Int, last: Int) -> Bool {
+  0 <= first <= last < parts.size
+    and defect.span.from == parts[first].span.from
+    and defect.span.to == parts[last].span.to
+    and defect.run.first == parts[first].run.first
+    and defect.run.last == parts[last].run.last
+    and (every k in first..last + 1 { parts[k].worst.deviation <= defect.worst.deviation })
+    and any worst in first..last + 1 {
+      defect.check == parts[worst].check
+        and defect.worst == parts[worst].worst
+        and defect.speed == parts[worst].speed
+        and every k in first..worst { parts[k].worst.deviation < defect.worst.deviation }
+    }
+}
+
 // Takes the check's defects in the order of travel, and which samples its sensor read.
 pub fn join(parts: [Defect], survey: Survey, has_data: [Bool], within: Length) -> List<Defect> {
+  require has_data.size == survey.samples.size
+  proved require defects.are_of_one_check(parts)
+  proved require every part in parts { part.is_on_data(survey, has_data) }
+
+  // Each defect is a whole chain of parts.
+  claim every defect in result {
+    any first in 0..parts.size {
+      any last in 0..parts.size {
+        is_whole_chain(parts, first, last, survey, has_data, within)
+          and is_made_of(defect, parts, first, last)
+      }
+    }
+  }
+
+  // No part is lost or in two defects, and none gets a higher speed.
+  claim every part in parts {
+    any defect in result { defect.takes_in(part) }
+  }
+
+  claim every defect in result {
+    any part in parts { defect.takes_in(part) }
+  }
+
+  claim every later, b in result {
+    every earlier in 0..later {
+      result[earlier].span.to < b.span.from and result[earlier].run.last < b.run.first
+    }
+  }
+
+  // No defect reaches across missing data.
+  claim every defect in result { defect.is_on_data(survey, has_data) }
+
   var joined = List<Defect>(), next = 0
   while next < parts.size {
+    invariant 0 <= next <= parts.size
+    invariant next == 0
+      or next == parts.size
+      or not are_near(parts[next - 1], parts[next], survey, has_data, within)
+    invariant every k in 0..next {
+      any defect in joined { defect.takes_in(parts[k]) }
+    }
+
+    invariant every defect in joined {
+      next > 0
+        and defect.span.to <= parts[next - 1].span.to
+        and defect.run.last <= parts[next - 1].run.last
+    }
+
     first = next
     next += 1
     while next < parts.size and can_join(parts[next - 1], parts[next], survey, has_data, within) {
+      invariant first < next <= parts.size
+      invariant every k in first + 1..next {
+        are_near(parts[k - 1], parts[k], survey, has_data, within)
+      }
+
       next += 1
     }
 
-    joined.push(as_one(parts[first..next]))
+    defect = as_one(parts, first, next - 1)
+    proof chain_is_on_data(parts, first, next - 1, survey, has_data, within)
+    proof chain_takes_in_its_parts(defect, parts, first, next - 1)
+    prove is_whole_chain(parts, first, next - 1, survey, has_data, within)
+    prove defect.takes_in(parts[first])
+    prove defect.is_on_data(survey, has_data)
+    prove if first > 0 { parts[first - 1].span.to < parts[first].span.from } by {
+      touching_parts_are_near(parts[first - 1], parts[first], survey, has_data, within)
+    }
+
+    joined.push(defect)
   }
 
   joined
@@ -28,6 +141,9 @@ fn can_join(
   has_data: [Bool],
   within: Length,
 ) -> Bool {
+  proved require earlier.is_on_data(survey, has_data)
+  claim result == are_near(earlier, later, survey, has_data, within)
+
   if later.span.from - earlier.span.to > within { return false }
   for at in earlier.run.last + 1..later.run.first + 1 {
     if not has_data[at] or survey.skips_before(at) { return false }
@@ -36,13 +152,15 @@ fn can_join(
   true
 }
 
-fn as_one(chain: [Defect]) -> Defect {
-  first = chain[0]
-  last = chain[chain.size - 1]
-  worst = chain.max_by(part => part.worst.deviation) else panic("a chain has a part")
+fn as_one(parts: [Defect], first: Size, last: Size) -> Defect {
+  require first <= last < parts.size
+  claim is_made_of(result, parts, first, last)
+
+  worst =
+    parts[first..last + 1].max_by(part => part.worst.deviation) else panic("a chain has a part")
   Defect {
     ..worst,
-    run: Run { first: first.run.first, last: last.run.last },
-    span: Span { from: first.span.from, to: last.span.to },
+    run: Run { first: parts[first].run.first, last: parts[last].run.last },
+    span: Span { from: parts[first].span.from, to: parts[last].span.to },
   }
 }

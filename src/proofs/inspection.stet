@@ -1,14 +1,8 @@
 // The lemmas behind the claims of `inspect`.
 part of inspection
 
-proof fn defects_are_on_measured_track(
-  found: [Defect],
-  stretches: [Unmeasured],
-  survey: Survey,
-  rules: [Rule],
-  design: Design,
-) {
-  require lists_only_defects(found, survey, rules, design)
+proof fn defects_are_on_measured_track(found: [Defect], stretches: [Unmeasured], survey: Survey) {
+  require every defect in found { defect.is_on_measured_track(survey) }
   require every stretch in stretches { stretch.is_true_of(survey) }
   claim every defect in found {
     survey.includes(defect.span) and defect.span.covers(defect.worst.at)
@@ -21,39 +15,19 @@ proof fn defects_are_on_measured_track(
   }
 
   prove every defect in found {
-    every rule in rules {
-      every stretch in stretches {
-        if defects.is_defect_of(defect, survey, rule, defects.readings(survey, rule.check, design))
-            and stretch.missing.affects(defect.check) {
-          defect.span.is_clear_of(stretch.span)
-        }
-      }
+    every stretch in stretches {
+      if stretch.missing.affects(defect.check) { defect.span.is_clear_of(stretch.span) }
     }
   } by {
-    stays_clear(defect, stretch, survey, rule, design)
-  }
-
-  prove every defect in found {
-    every rule in rules {
-      if defects.is_defect_of(defect, survey, rule, defects.readings(survey, rule.check, design)) {
-        survey.includes(defect.span) and defect.span.covers(defect.worst.at)
-      }
-    }
+    stays_clear(defect, stretch, survey)
   }
 }
 
-proof fn stays_clear(
-  defect: Defect,
-  stretch: Unmeasured,
-  survey: Survey,
-  rule: Rule,
-  design: Design,
-) {
-  require defects.is_defect_of(defect, survey, rule, defects.readings(survey, rule.check, design))
+proof fn stays_clear(defect: Defect, stretch: Unmeasured, survey: Survey) {
+  require defect.is_on_measured_track(survey)
   require stretch.is_true_of(survey) and stretch.missing.affects(defect.check)
   claim defect.span.is_clear_of(stretch.span)
 
-  defects.lies_on_measured_track(defect, survey, rule, design)
   match stretch.missing {
     :gauge => gaps.measured_is_clear_of_gap(defect.span, stretch.span, survey, survey.has_gauge())
     :cant => gaps.measured_is_clear_of_gap(defect.span, stretch.span, survey, survey.has_cant())
@@ -113,7 +87,6 @@ proof fn zones_cover_bad_track(
   design: Design,
 ) {
   require lists_all_defects(found, survey, rules, design)
-  require lists_only_defects(found, survey, rules, design)
   require zones.govern(limited, as_zones(found))
   require every defect in found { survey.includes(defect.span) }
   claim every zone in limited { survey.includes(zone.span) }

@@ -1,0 +1,41 @@
+// The lemmas behind the claims of `join`.
+part of joining
+
+proof fn chain_takes_in_its_parts(defect: Defect, parts: [Defect], first: Int, last: Int) {
+  require defects.are_of_one_check(parts) and is_made_of(defect, parts, first, last)
+  claim every k in first..last + 1 { defect.takes_in(parts[k]) }
+}
+
+proof fn touching_parts_are_near(
+  earlier: Defect,
+  later: Defect,
+  survey: Survey,
+  has_data: [Bool],
+  within: Length,
+) {
+  require earlier.is_on_data(survey, has_data) and later.is_on_data(survey, has_data)
+  claim if later.span.from <= earlier.span.to { are_near(earlier, later, survey, has_data, within) }
+}
+
+proof fn chain_is_on_data(
+  parts: [Defect],
+  first: Int,
+  last: Int,
+  survey: Survey,
+  has_data: [Bool],
+  within: Length,
+) {
+  require 0 <= first <= last < parts.size
+  require every part in parts { part.is_on_data(survey, has_data) }
+  require every k in first + 1..last + 1 {
+    are_near(parts[k - 1], parts[k], survey, has_data, within)
+  }
+
+  claim every at in parts[first].run.last + 1..parts[last].run.last + 1 {
+    gaps.is_linked(survey, has_data, at)
+  }
+
+  if first < last {
+    chain_is_on_data(parts, first, last - 1, survey, has_data, within)
+  }
+}
