@@ -25,6 +25,7 @@ pub fn inspect(survey: Survey, rules: [Rule], design: Design, join: Length?) -> 
   claim lists_all_defects(result.defects, survey, rules, design)
   claim if join is none { lists_only_defects(result.defects, survey, rules, design) }
   claim if limits.has_each_check_once(rules) { defects.are_distinct(result.defects) }
+  claim if join is not none and limits.has_each_check_once(rules) { are_apart(result.defects) }
 
   // A gauge or cant is in a defect exactly when it is out by more than the table allows.
   claim if join is none and limits.has_each_check_once(rules) {
@@ -108,10 +109,33 @@ pub proof fn curves_change_only_cant(
   }
 }
 
+// Joining loses no defect, and lets no train go faster.
+pub proof fn joining_loses_nothing(survey: Survey, rules: [Rule], design: Design, within: Length) {
+  claim if limits.has_each_check_once(rules)
+      and inspect(survey, rules, design, none) returns apart
+      and inspect(survey, rules, design, within) returns joined {
+    every part in apart.defects { lies_within_just_one(part, joined.defects) }
+  }
+
+  claim if inspect(survey, rules, design, none) returns apart
+      and inspect(survey, rules, design, within) returns joined {
+    apart.unmeasured == joined.unmeasured and every zone in apart.zones {
+      is_held_along(joined.zones, zone.span.from, zone.span.to, zone.speed)
+    }
+  }
+
+  if inspect(survey, rules, design, none) returns apart
+      and inspect(survey, rules, design, within) returns joined {
+    each_part_is_taken_in(apart.defects, joined.defects, survey, rules, design, within)
+    no_limit_is_raised(apart, joined)
+  }
+}
+
 fn all_defects(survey: Survey, rules: [Rule], design: Design, join: Length?) -> List<Defect> {
   claim lists_all_defects(result, survey, rules, design)
   claim if join is none { lists_only_defects(result, survey, rules, design) }
   claim if limits.has_each_check_once(rules) { defects.are_distinct(result) }
+  claim if join is not none and limits.has_each_check_once(rules) { are_apart(result) }
   claim every defect in result { defect.is_on_measured_track(survey) }
   claim gathers_each_rule(result, survey, rules, design, join)
 
@@ -125,6 +149,7 @@ fn all_defects(survey: Survey, rules: [Rule], design: Design, join: Length?) -> 
     }
 
     invariant if limits.has_each_check_once(rules) { defects.are_distinct(found) }
+    invariant if join is not none and limits.has_each_check_once(rules) { are_apart(found) }
 
     found.append(defects_of(survey, rule, design, join))
   }
@@ -136,6 +161,7 @@ fn defects_of(survey: Survey, rule: Rule, design: Design, join: Length?) -> List
   claim lists_all_defects(result, survey, [rule], design)
   claim if join is none { lists_only_defects(result, survey, [rule], design) }
   claim defects.are_distinct(result)
+  claim if join is not none { are_apart(result) }
   claim every defect in result {
     defect.check == rule.check and defect.is_on_measured_track(survey)
   }

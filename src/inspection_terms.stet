@@ -53,6 +53,30 @@ spec fn gathers_each_rule(
     }
 }
 
+// Whether no two defects of one check touch or overlap.
+pub spec fn are_apart(found: [Defect]) -> Bool {
+  every later, b in found {
+    every earlier in 0..later {
+      a = found[earlier]
+      a.check != b.check or a.span.to < b.span.from or b.span.to < a.span.from
+    }
+  }
+}
+
+spec fn lies_within(part: Defect, defect: Defect) -> Bool {
+  defect.check == part.check
+    and defect.span.covers(part.span.from)
+    and defect.span.covers(part.span.to)
+}
+
+pub spec fn lies_within_just_one(part: Defect, found: [Defect]) -> Bool {
+  (any defect in found { lies_within(part, defect) }) and every later, defect in found {
+    every earlier in 0..later {
+      not (lies_within(part, found[earlier]) and lies_within(part, defect))
+    }
+  }
+}
+
 // Whether the zones hold trains to the speed that the rule allows at each over-limit sample.
 pub spec fn obeys(
   limited: [Zone],

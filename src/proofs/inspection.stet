@@ -235,3 +235,46 @@ proof fn keeps_spans(stretches: [Unmeasured], spans: [Span], missing: Missing) {
   require has_all(stretches, spans, missing)
   claim every span in spans { spans_without(missing, stretches).has(span) }
 }
+
+proof fn each_part_is_taken_in(
+  apart: [Defect],
+  joined: [Defect],
+  survey: Survey,
+  rules: [Rule],
+  design: Design,
+  within: Length,
+) {
+  require gathers_each_rule(apart, survey, rules, design, none)
+  require gathers_each_rule(joined, survey, rules, design, within)
+  claim every part in apart {
+    any defect in joined { defect.takes_in(part) }
+  }
+
+  prove every rule in rules {
+    every part in defects_of(survey, rule, design, none) {
+      any defect in defects_of(survey, rule, design, within) { defect.takes_in(part) }
+    }
+  }
+}
+
+proof fn no_limit_is_raised(apart: Findings, joined: Findings) {
+  require zones.govern(apart.zones, as_zones(apart.defects))
+  require zones.govern(joined.zones, as_zones(joined.defects))
+  require every part in apart.defects {
+    any defect in joined.defects { defect.takes_in(part) }
+  }
+
+  claim every zone in apart.zones {
+    is_held_along(joined.zones, zone.span.from, zone.span.to, zone.speed)
+  }
+
+  prove every part in apart.defects {
+    is_held_along(joined.zones, part.span.from, part.span.to, part.speed)
+  }
+
+  prove every zone in apart.zones {
+    every place: Feet {
+      if zone.span.covers(place) { zones.is_held_to(joined.zones, place, zone.speed) }
+    }
+  }
+}
