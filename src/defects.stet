@@ -11,7 +11,8 @@ import ./units { Distance, Inches, Mph, Span }
 // the track from `from` to its sample, which has no length unless it is a twist.
 pub data Reading { from: Distance, at: Distance, value: Inches, deviation: Inches }
 
-// `run` is the over-limit samples, and `span` is the track that they were measured over.
+// `run` is the over-limit samples, and `span` is the track that they were measured over. In a
+// joined defect, both also have what lies between its parts.
 pub data Defect { check: Check, run: Run, span: Span, worst: Reading, speed: Mph }
 
 // Which samples this check's sensor read.

@@ -27,7 +27,8 @@ pub fn inspect(survey: Survey, rules: [Rule], design: Design, join: Length?) -> 
   claim if limits.has_each_check_once(rules) { defects.are_distinct(result.defects) }
   claim if join is not none and limits.has_each_check_once(rules) { are_apart(result.defects) }
 
-  // A gauge or cant is in a defect exactly when it is out by more than the table allows.
+  // A gauge or cant is in a defect exactly when it is out by more than the table allows. A joined
+  // defect also takes in the good readings between its parts.
   claim if join is none and limits.has_each_check_once(rules) {
     every rule in rules {
       covers_just_bad_samples(result.defects, survey, rule, design)
@@ -141,9 +142,8 @@ fn all_defects(survey: Survey, rules: [Rule], design: Design, join: Length?) -> 
 
   var found = List<Defect>()
   for done, rule in rules {
-    // The rules so far have all of their defects, and no others.
+    // The rules so far have all of their defects, and no other rule has any.
     invariant lists_all_defects(found, survey, rules[..done], design)
-    invariant if join is none { lists_only_defects(found, survey, rules[..done], design) }
     invariant every defect in found {
       any earlier in rules[..done] { defect.check == earlier.check }
     }

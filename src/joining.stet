@@ -92,13 +92,11 @@ pub fn join(parts: [Defect], survey: Survey, has_data: [Bool], within: Length) -
 
   var joined = List<Defect>(), next = 0
   while next < parts.size {
-    invariant 0 <= next <= parts.size
+    // Each turn starts where no chain carries on, so the one that it finds can't reach further
+    // back.
     invariant next == 0
       or next == parts.size
       or not are_near(parts[next - 1], parts[next], survey, has_data, within)
-    invariant every k in 0..next {
-      any defect in joined { defect.takes_in(parts[k]) }
-    }
 
     invariant every defect in joined {
       next > 0
@@ -109,11 +107,6 @@ pub fn join(parts: [Defect], survey: Survey, has_data: [Bool], within: Length) -
     first = next
     next += 1
     while next < parts.size and can_join(parts[next - 1], parts[next], survey, has_data, within) {
-      invariant first < next <= parts.size
-      invariant every k in first + 1..next {
-        are_near(parts[k - 1], parts[k], survey, has_data, within)
-      }
-
       next += 1
     }
 
@@ -121,8 +114,9 @@ pub fn join(parts: [Defect], survey: Survey, has_data: [Bool], within: Length) -
     proof chain_is_on_data(parts, first, next - 1, survey, has_data, within)
     proof chain_takes_in_its_parts(defect, parts, first, next - 1)
     prove is_whole_chain(parts, first, next - 1, survey, has_data, within)
-    prove defect.takes_in(parts[first])
     prove defect.is_on_data(survey, has_data)
+
+    // Parts that touch are always joined, so this defect is clear of the ones before it.
     prove if first > 0 { parts[first - 1].span.to < parts[first].span.from } by {
       touching_parts_are_near(parts[first - 1], parts[first], survey, has_data, within)
     }

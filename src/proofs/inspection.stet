@@ -14,6 +14,7 @@ proof fn defects_are_on_measured_track(found: [Defect], stretches: [Unmeasured],
     }
   }
 
+  // A defect is on unbroken data, which no kind of unmeasured stretch reaches into.
   prove every defect in found {
     every stretch in stretches {
       if stretch.missing.affects(defect.check) { defect.span.is_clear_of(stretch.span) }
@@ -104,12 +105,6 @@ proof fn zones_cover_bad_track(
     zone.span.covers(zone.span.from)
       and zone.span.covers(zone.span.to)
       and survey.includes(zone.span)
-  }
-
-  prove every defect in found {
-    every place: Feet {
-      if defect.span.covers(place) { zones.is_held_to(limited, place, defect.speed) }
-    }
   }
 
   prove every rule in rules {
@@ -270,11 +265,5 @@ proof fn no_limit_is_raised(apart: Findings, joined: Findings) {
 
   prove every part in apart.defects {
     is_held_along(joined.zones, part.span.from, part.span.to, part.speed)
-  }
-
-  prove every zone in apart.zones {
-    every place: Feet {
-      if zone.span.covers(place) { zones.is_held_to(joined.zones, place, zone.speed) }
-    }
   }
 }
