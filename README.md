@@ -49,6 +49,7 @@ At              Becomes         Odometer  Numbers
 | `--gauge` | The nominal gauge, 56.5 inches by default. |
 | `--curves` | A file of the design cant along the line. Without it, all the track is taken to be level. |
 | `--positive-rail` | `left` or `right`: the rail that is higher when the survey's cant is positive, looking the way the car travels. Give both this and `--curves`, or neither. |
+| `--join` | Joins defects of one check that are no more than this many feet apart. It takes the same numbers as `--spacing`. |
 
 It exits with 0 after a report, whatever that found, with 2 if a file or an option is refused, and with 3 if the report couldn't be written.
 
@@ -94,6 +95,24 @@ At            Becomes         Odometer  Numbers
 Design is the design cant at a `cant` defect's worst reading, which is the one furthest from it. It is signed as the survey is, and Worst is the reading as measured.
 
 **A wrong `--start` or a drifting odometer shifts the design against the readings.** Where the cant ramps up or down, sound track can then be reported as a defect, and a real defect can be missed. Gauge, twist and total cant don't depend on the design.
+
+## Joining nearby defects
+Sensor noise can break one bad spot into several defects. With `--join FEET`, two defects of the same check become one if the second starts no more than FEET after the first ends, by distance traveled, or if they touch or overlap. That carries on along a chain of any length. Each length of twist is its own check.
+
+Adding `--join 100` to the first example gives the heading a line, `Joined within  100 ft`, and makes one defect of the wide gauge at 250 ft and at 360 ft:
+
+```
+DEFECTS: 4
+From            To              Odometer  Length  Defect         Worst  Worst at         Speed
+12.4670 West    12.4746 West          90   40 ft  20 ft twist  2.25 in  12.4727 West    10 mph
+12.4689 West    12.4727 West         100   20 ft  wide gauge   57.8 in  12.4708 West    25 mph
+12.4973 West    12.4720 Bypass       250  130 ft  wide gauge   57.9 in  12.4701 Bypass  25 mph
+12.4777 Bypass  12.4795 Bypass       410   10 ft  wide gauge   57.6 in  12.4777 Bypass  60 mph
+```
+
+- A joined defect reaches from the start of its first part to the end of its last, and takes in the good readings between them. It is listed where its first part would have been.
+- Its Worst, Design, Worst at and Speed are those of the part with the largest deviation, or the first of equally bad parts. In SPEED LIMITS, that speed holds along all of it, unless another defect's is lower.
+- **Defects are never joined across missing data,** however near they are. The wide gauge at 410 ft stays apart, since the gauge is unmeasured from 380 ft to there. The other sensor's missing data doesn't matter.
 
 ## Reading the report
 - **SPEED LIMITS** is what governs: the lowest speed of the defects on each piece of track. DEFECTS gives each defect's own speed.
@@ -141,10 +160,15 @@ The proofs start from the samples, limits, sections and curve points once they h
 
 **Proved of the defects and speed limits:**
 - Each over-limit reading is in just one defect of its check. It lies in a speed limit too, and neither is faster than the table allows for it. A larger deviation never gets a higher speed.
-- A gauge, cant or total cant reading is in a defect of that check exactly when its deviation is more than the table allows.
+- A gauge, cant or total cant reading is in a defect of that check exactly when its deviation is more than the table allows. With `--join`, that holds for the parts.
 - A twisted length with unbroken cant and a sample at either end is held to the table's speed from end to end, whichever way the car ran.
-- Each defect is a whole run of over-limit samples, with no missing reading or row inside it. Its worst reading sets its speed, and its ends come from distance traveled alone.
+- Each defect is a whole run of over-limit samples, with no missing reading or row inside it. Its worst reading sets its speed, and its ends come from distance traveled alone. With `--join`, that holds for the parts too.
 - The speed limits are in order and share at most an end. Each place gets the lowest speed of the defects on it, and a place with no defect gets no limit.
+
+**Proved of joining:**
+- Each defect that is found without `--join` lies within just one defect of its check that is found with it.
+- Joining never raises or removes a speed limit on any piece of track, and changes no unmeasured stretch.
+- Each joined defect is a whole chain of one check's parts, each near enough to the one before, and its sensor gave data all along it. It reaches from the first part to the last, and has the worst reading and speed of the first of its worst parts.
 
 **Proved of the unmeasured stretches:**
 - All the track that a sensor missed is listed under that sensor. Each such stretch reaches from one reading to the next, or to an end of the survey, and has no reading inside it.
@@ -178,6 +202,6 @@ The proofs start from the samples, limits, sections and curve points once they h
 - The warning about dense samples, the order of the warnings, and that the report's tables are exactly the same with one as without.
 - That no input makes it crash. Sizes, ranges and overflow that aren't proved are checked as it runs, and would stop it with no report.
 
-Besides examples, the warnings and all four of the report's tables are compared with a slow model, on generated surveys, tables of limits, lines, curves and odometer readings. All the test data is made up.
+Besides examples, the warnings and all four of the report's tables are compared with a slow model, on generated surveys, tables of limits, lines, curves, lengths for `--join` and odometer readings. All the test data is made up.
 
-The files are held in memory. A 400-mile survey with a sample at each foot took half a second and 210 MB. With a defect every few feet, it took 3 seconds and 1.5 GB. Adding 4,000 curves makes little difference, unless the line has hundreds of sections: with 200, they add a second.
+The files are held in memory. A 400-mile survey with a sample at each foot took half a second and 210 MB. With a defect every few feet, it took 3 seconds and 1.5 GB. Adding 4,000 curves makes little difference, unless the line has hundreds of sections: with 200, they add a second. `--join` adds little, and saves time and memory where there is much to join.

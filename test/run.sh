@@ -5,11 +5,15 @@ set -e
 example=$(dirname "$0")/../example
 report() {
   "$PROGRAM" "$example/survey.csv" --limits "$example/limits.csv" \
-    --mileposts "$example/mileposts.csv" --start 12.45 --section West --direction up --spacing 10
+    --mileposts "$example/mileposts.csv" --start 12.45 --section West --direction up --spacing 10 \
+    "$@"
 }
 
 report > out
 diff "$example/report.txt" out
+
+report --join 100 > out
+diff "$example/joined_report.txt" out
 
 "$PROGRAM" "$example/curved/survey.csv" --limits "$example/curved/limits.csv" \
   --mileposts "$example/mileposts.csv" --start 12.46 --section West --direction up --spacing 26.4 \
