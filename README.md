@@ -151,24 +151,31 @@ A gauge limit is measured from the nominal gauge, so where a rule book says 57.5
 - the first or last cant isn't 0, or there are no points.
 
 ## How sure it is
-The proofs start from the samples, limits, sections and curve points once they have been read, and end at the lists that the report prints. They cover any run that finishes.
+The proofs start from the samples, limits, sections and curve points once they have been read, and end at the lists that the report prints. They cover any run that gives a report, with or without a warning.
+
+They only know what the samples show:
+- **Missing data** is a sample with no reading, or too long a step between two samples. A dropped row goes unnoticed if the samples on each side are no more than 1.5 times `--spacing` apart.
+- **Between two samples,** the cant is taken to run in a straight line. The real twist there can be worse.
 
 **Proved of the readings:**
 - No gauge or cant is lost or changed, and each gets the deviation in the table above.
-- Twist is computed at just the samples where the cant is unbroken for its whole length behind them. It is the change in cant over that length, rounded up to 0.0001 in, for the worst length that ends in the step up to that sample and has a sample at either end.
-- A step of twice `--spacing` or more is missing data, and one of `--spacing` or less isn't. That the line between them is at 1.5 times is only tested. A dropped row goes unnoticed if the samples on each side are no further apart than that.
+- A sample gets a twist exactly when no cant is missing for the twist's whole length behind it.
+- That twist is the largest change in cant, rounded up to 0.0001 in, over the lengths that end at the sample or since the one before it. Only lengths that start or end at a sample are looked at.
+- A step of twice `--spacing` or more is missing data, and one of `--spacing` or less isn't. That the threshold is 1.5 times is only tested.
 
 **Proved of the defects and speed limits:**
-- Each over-limit reading is in just one defect of its check. It lies in a speed limit too, and neither is faster than the table allows for it. A larger deviation never gets a higher speed.
-- A gauge, cant or total cant reading is in a defect of that check exactly when its deviation is more than the table allows. With `--join`, that holds for the parts.
-- A twisted length with unbroken cant and a sample at either end is held to the table's speed from end to end, whichever way the car ran.
-- Each defect is a whole run of over-limit samples, with no missing reading or row inside it. Its worst reading sets its speed, and its ends come from distance traveled alone. With `--join`, that holds for the parts too.
+- Each over-limit reading belongs to just one defect of its check, though two twist defects can cover some of the same track. The reading lies in a speed limit too, and neither is faster than the table allows for it.
+- Within one check, a larger deviation never gets a higher speed.
+- A length with too much twist is held to the table's speed from end to end, whichever way the car ran, if it starts or ends at a sample and has no cant missing.
+- Without `--join`, a gauge, cant or total cant reading is in a defect of that check exactly when its deviation is more than the table allows.
+- Without `--join`, each defect is a whole run of over-limit samples, with no missing data inside it. Its worst reading sets its speed, and its ends come from distance traveled alone.
 - The speed limits are in order and share at most an end. Each place gets the lowest speed of the defects on it, and a place with no defect gets no limit.
 
 **Proved of joining:**
 - Each defect that is found without `--join` lies within just one defect of its check that is found with it.
 - Joining never raises or removes a speed limit on any piece of track, and changes no unmeasured stretch.
-- Each joined defect is a whole chain of one check's parts, each near enough to the one before, and its sensor gave data all along it. It reaches from the first part to the last, and has the worst reading and speed of the first of its worst parts.
+- No joined defect reaches across missing data from its own sensor.
+- Each joined defect is a whole chain of one check's defects, each no more than `--join` after the one before. It reaches from the first of these parts to the last, and has the reading and speed of the worst, or the first of equally bad ones. This is proved of the joining step alone. That the step is given your `--join`, and that its defects reach the report unchanged, is only tested.
 
 **Proved of the unmeasured stretches:**
 - All the track that a sensor missed is listed under that sensor. Each such stretch reaches from one reading to the next, or to an end of the survey, and has no reading inside it.
@@ -189,15 +196,14 @@ The proofs start from the samples, limits, sections and curve points once they h
 
 **Proved of the table and the warnings:**
 - No report is made from a table whose gauge limits, as they were read, include one of half the nominal gauge or more.
-- The list of warnings has each of the table's twists that is shorter than `--spacing`, and none of its others. It has the cut-off warning exactly when the survey was found not to end in a line break.
-- All that is proved above holds with or without a warning.
+- A twist in the table is warned of exactly when it is shorter than `--spacing`.
+- The cut-off warning is given exactly when the survey was found not to end in a line break.
 
 **Only tested:**
-- Reading the files and options, passing them to the proved code, and printing the report. That includes noticing how the survey ends, which line a refusal names, and that a gauge limit under half the nominal gauge is accepted.
-- That each row of the curves file becomes its point, that a good file is accepted, and the Design column.
-- That a length of twist with no sample at either end is never worse than those that are looked at.
+- Reading the files and options, passing them to the proved code, and printing the report. That includes accepting good files, reading each row as it was written, noticing how the survey ends, naming the right line in a refusal, and the Design column.
+- That a length of twist with both ends between samples is never worse than those that are looked at.
 - Matching `--section` or a point's section to a section's name, and refusing names that differ only in case, spaces or invisible characters.
-- The order of the defects, unmeasured stretches and jumps, which of equally bad readings is given, and the joining of equal speed limits.
+- The order of the defects, unmeasured stretches and jumps, which of equally bad readings is given, and that touching speed limits of one speed share a row.
 - Which section names a place right at a jump, and whether a jump is called a repeat.
 - The warning about dense samples, the order of the warnings, and that the report's tables are exactly the same with one as without.
 - That no input makes it crash. Sizes, ranges and overflow that aren't proved are checked as it runs, and would stop it with no report.
