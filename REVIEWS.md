@@ -24,3 +24,22 @@ These can mislead a crew, or cost time:
 11. **Curves are slow on a line with many sections.** A section for each mile, with two curves in each, took 1 to 2 s for 400 miles, but 25 to 45 s for 2,200, even with a survey of one sample.
 
 README.md says that "a check with no rows is reported as not checked", but for total cant that's only so with `--curves`, as NOTES.md says. It hides nothing, since without curves the two cant checks measure the same thing.
+
+## 2027-01-06, a second look (0fa634d)
+**No bug found.** This went where the review above didn't, also on the built program:
+- 1,200 random surveys, each run again with the limits shuffled, the columns moved, the odometer near its bounds, other sections, and level curves. None of those changed what was found. Run backward, some got other speed limits (gap 14).
+- 170,000 lengths of twist in those surveys, one at each half foot, most with both ends between samples. Each that was over a limit met a speed limit that was low enough.
+- 27 spellings of a number in each numeric option, section names such as `none`, `007` and `-A`, negative mileposts, stray control characters, and the report given as a survey. Each was read rightly or refused, apart from gaps 15 and 16. All 24 given cases match.
+- A pipe that stalls for 70 s on the way in or out, a non-blocking output, a full disk, a limit on file size, and signals. The report was whole, or the exit code wasn't 0.
+- Two million samples: in a 4.6 GB file of 193 columns (9 s, 4.5 GB of memory), an inch apart (3 s), and with 490,000 defects on 2,200 sections (5 s).
+
+### More gaps for the owner to decide
+Each was seen, with exit 0 and no warning. The first two matter most, since they can lose a STOP on ordinary input.
+
+12. **One missing cant can hide a long twist, and the report shows only 2 ft as unmeasured.** Take samples a foot apart from 0 to 260 ft, with the cant rising evenly from 0 in at 100 ft to 3 in at 160 ft. Under `twist,62,2,0`, that is a STOP of 102 ft. Empty the cant at 130 ft, and there is no defect, and UNMEASURED has just 129 to 131 ft. SPEC.md forbids twist across a gap, but nothing tells the inspector that every length over that spot, from 68 to 192 ft, went unchecked.
+13. **A curves file that stops early makes the rest of the line level.** With a curve at 9 to 9.3 and another with 4 in from 9.95 to 10.1, a cant of 0 at milepost 10 is a STOP under `cant,,1,0`. Cut the file just before the line break of the first curve's last point, and the report is clean. The heading gives the number of points, but not that the survey lies wholly beyond them.
+14. **With uneven steps, twist's speed limits depend on the way that the car ran.** Take cants of 0, 0, 0, 1.5, 0, 1.5, 0, 0, 0, 3 in at 0, 10, 20, 30, 39, 48, 59, 69, 79, 90 ft, with `twist,31,1,40` and `twist,31,2,0`. One way, all 90 ft is a STOP. The other way, the same track from 0 to 48 ft gets 40 mph. Both obey the table. Evenly spaced surveys showed no difference.
+15. **Two ditto marks still hide a row if a lone CR is all that parts the rows.** In a table of limits with a column for notes, `wide_gauge,,1,25,"` CR `wide_gauge,,1.5,0,"` LF is read as one row, so 58.5 in gets 25 mph in place of STOP. A survey loses a row in the same way. It isn't counted as a bug, since a lone CR isn't a line break here, and one anywhere outside quotes gets the file refused.
+16. **Gap 8 isn't only about alphabets.** `A-B` with a plain hyphen and with U+2010 are accepted as two names, and so are `Main` and `Main` followed by U+2800, a blank. Each pair gave two STOPs, 20 ft apart, whose places look the same.
+
+Gap 11 also grows with the number of points. On 400 sections, a design with a point at every 0.01 mile took 10 s, and at every 0.001 mile 103 s, against 0.2 s on one section. It isn't counted as a bug, since a curve needs only four points.
