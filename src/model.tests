@@ -365,6 +365,28 @@ fn unmeasured_rows(points: [Point], limits: [Row], laid: Laid) -> List<Text> {
   missing.keys().sorted().map(span => "{stretch(span.0, span.1, laid)} {missing[span].join(", ")}")
 }
 
+// Looks at each tick, and halfway between each two, and groups those that are within a twist's
+// length of missing cant.
+fn unchecked_rows(points: [Point], limits: [Row], laid: Laid) -> List<Text> {
+  missing = holes(points, point => point.cant is not none)
+  halves = List.filled_by(2 * laid.last_tick + 1, half => half)
+  var rows = List<(Int, Text)>()
+  for kind in kinds_in(limits) {
+    :twist(length) = kind else continue
+    is_near = halves.map(half => {
+      missing.any(((from, to)) => 2 * (from - length) <= half <= 2 * (to + length))
+    })
+
+    for same in halves.chunks_by(half => is_near[half]) {
+      if is_near[same[0]] {
+        rows.push((same[0], "{stretch(same[0] / 2, same[same.size - 1] / 2, laid)} {kind.title()}"))
+      }
+    }
+  }
+
+  rows.sorted_by(row => row.0).map(row => row.1)
+}
+
 fn jump_rows(laid: Laid) -> List<Text> {
   var rows = List<Text>(), tick = -laid.trip.ticks_before
   for section in 1..laid.pieces.size {
@@ -426,6 +448,15 @@ fn rows_of(report: Str, title: Str) -> List<Text> {
   }
 
   panic("the report has every table")
+}
+
+// This table is left out if it would have no rows.
+fn unchecked_in(report: Str) -> List<Text> {
+  title = "TWIST NOT FULLY CHECKED"
+  if not report.contains(title) { return [] }
+  rows = rows_of(report, title)
+  expect not rows.is_empty()
+  rows
 }
 
 fn cell(inches: Int?) -> Text {
@@ -560,6 +591,7 @@ fn expect_models_report(
   expect rows_of(report, "DEFECTS") == all.map(found => defect_row(found, laid))
   expect rows_of(report, "SPEED LIMITS") == speed_rows(all, laid)
   expect rows_of(report, "UNMEASURED") == unmeasured_rows(points, limits, laid)
+  expect unchecked_in(report) == unchecked_rows(points, limits, laid)
   expect rows_of(report, "MILEPOST JUMPS") == jump_rows(laid)
 }
 
@@ -717,6 +749,40 @@ test "each length of twisted track meets a speed limit that is low enough" (
       zone => zone.from <= start + length and start <= zone.to and zone.speed <= allowed
     )
   }
+}
+
+// This doesn't ask how the rows are made, either.
+test "each length of twist that reaches across missing cant lies within one row of its check" (
+  seed: u64,
+  first: TwistTicks,
+  others: List<TwistTicks>,
+  trip: Trip,
+) with scenarios {
+  limits = without_conflicts(([first] + others).map(length => Row {
+    kind: :twist(length),
+    over: 1,
+    speed: 0,
+  }))
+
+  points = points_of(long_survey(seed))
+  laid = laid_out(Trip { ..trip, odometer: 0 }, points[points.size - 1].tick)
+  listed = unchecked_in(report_on(points, limits, laid)).map(row => doubt_in(row))
+  for kind in kinds_in(limits) {
+    length = kind.behind()
+    for start in 0..laid.last_tick - length + 1 {
+      expect twist_from(points, start, length) is not none
+        or listed.count(row => row.length == length and row.from <= start <= row.to - length) == 1
+    }
+  }
+}
+
+data Doubt { from: Int, to: Int, length: Int }
+
+// Reads a row of TWIST NOT FULLY CHECKED, for an odometer that starts at 0.
+fn doubt_in(row: Str) -> Doubt {
+  [_, _, _, _, from, size, "ft", length, "ft", "twist"] =
+    row.words().list() else panic("it is unchecked twist")
+  Doubt { from: ticks_in(from), to: ticks_in(from) + ticks_in(size), length: ticks_in(length) }
 }
 
 data Zone { from: Int, to: Int, speed: Int }
