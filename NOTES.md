@@ -19,6 +19,7 @@
 13. Curves never change a gauge, twist or total cant defect, or an unmeasured stretch.
 14. Each defect that is found without `--join` lies within just one defect of its check that is found with it.
 15. Joining never raises or removes a speed limit on any piece of track.
+16. Each length of twist that lies within the survey and reaches across missing cant lies within one row of TWIST NOT FULLY CHECKED, under its check.
 
 ## Other rules
 - Each check makes its own defects, so wide gauge followed at once by narrow gauge is two. Cant that flips from one side of its design to the other while over the limit is one, and so is total cant that flips from one rail to the other. A curve's points don't split a defect.
@@ -33,6 +34,7 @@
 - Without `--join`, two twist defects of one length can overlap, since each covers the track that it was measured over.
 - Speed limits that touch are joined if their speeds are equal. Where two meet, the lower holds at the shared point.
 - An unmeasured stretch reaches from the last reading before it to the first one after it, or to an end of the survey. A sensor's gaps are listed even if the table has no limits for it.
+- TWIST NOT FULLY CHECKED only comes from missing cant. A survey that has all its cant, but is shorter than a twist, is listed for that twist under UNMEASURED alone.
 - A place right at a milepost jump is named on the section that the car is entering.
 - A jump is called a repeat if the two sections that meet there have mileposts in common. Sections further apart aren't compared.
 - A mile is 5,280 ft of travel from `--start`. The odometer isn't corrected for drift, and a long or short mile needs a new section.

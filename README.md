@@ -34,6 +34,10 @@ From            To              Odometer  Length  Not measured
 12.4720 Bypass  12.4777 Bypass       380   30 ft  gauge
 12.4947 Bypass  12.5042 Bypass       500   50 ft  gauge, cant, twist
 
+TWIST NOT FULLY CHECKED: 1
+From            To              Odometer  Length  Check
+12.4909 Bypass  12.5080 Bypass       480   90 ft  20 ft twist
+
 MILEPOST JUMPS: 2
 At              Becomes         Odometer  Numbers
 12.5000 West    12.4500 Bypass       264  repeat
@@ -120,6 +124,7 @@ From            To              Odometer  Length  Defect         Worst  Worst at
 - Odometer is the survey's distance at the start of the row. Lengths come from it, and not from mileposts.
 - A defect reaches from its first over-limit sample to its last, so one sample has a length of 0. A twist defect covers all the track that it was measured over. That adds the length of twist before its first sample, and up to a step more if the samples don't fit that length evenly.
 - **UNMEASURED** track has no speed set, and is not known to be good. That holds even between two readings that call for STOP, so its speed is for the inspector to decide. It includes twist where the cant lasted for less than the twist's length.
+- **TWIST NOT FULLY CHECKED** is track where missing cant may hide a twist. No twist is computed across missing cant, so one lost reading can hide a 62 ft twist, though only 2 ft is unmeasured. For each length of twist, each stretch of unmeasured cant is extended by that length at both ends, but not beyond the survey, and those that touch or overlap are one row. Check that twist by hand along all of the row. The rows are in order of their start, and then of the Checked line. They set no speed and don't affect `--join`. They may overlap defects, since the lengths that have all their cant are still checked. The table is left out if it has no rows.
 
 A **WARNING** at the end of the heading means that the track may be worse than the report says. It changes nothing that is found, and the exit code is still 0. They come in this order:
 1. Most samples are closer than `--spacing`, so missing rows may go unnoticed.
@@ -208,6 +213,6 @@ They only know what the samples show:
 - The warning about dense samples, the order of the warnings, and that the report's tables are exactly the same with one as without.
 - That no input makes it crash. Sizes, ranges and overflow that aren't proved are checked as it runs, and would stop it with no report.
 
-Besides examples, the warnings and all four of the report's tables are compared with a slow model, on generated surveys, tables of limits, lines, curves, lengths for `--join` and odometer readings. All the test data is made up.
+Besides examples, the warnings and all five of the report's tables are compared with a slow model, on generated surveys, tables of limits, lines, curves, lengths for `--join` and odometer readings. All the test data is made up.
 
 The files are held in memory. A 400-mile survey with a sample at each foot took half a second and 210 MB. With a defect every few feet, it took 3 seconds and 1.5 GB. Adding 4,000 curves makes little difference, unless the line has hundreds of sections: with 200, they add a second. `--join` adds little, and saves time and memory where there is much to join.

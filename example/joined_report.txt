@@ -22,6 +22,10 @@ From            To              Odometer  Length  Not measured
 12.4720 Bypass  12.4777 Bypass       380   30 ft  gauge
 12.4947 Bypass  12.5042 Bypass       500   50 ft  gauge, cant, twist
 
+TWIST NOT FULLY CHECKED: 1
+From            To              Odometer  Length  Check
+12.4909 Bypass  12.5080 Bypass       480   90 ft  20 ft twist
+
 MILEPOST JUMPS: 2
 At              Becomes         Odometer  Numbers
 12.5000 West    12.4500 Bypass       264  repeat

@@ -8,6 +8,7 @@ import ./joining
 import ./limits { Check, Rule }
 import ./survey { Sample, Survey }
 import ./twist
+import ./unchecked { Unchecked }
 import ./units { Feet, Inches, Length, Span }
 import ./zones { Zone }
 
@@ -17,7 +18,12 @@ pub type Missing = gauge | cant | twist(Length)
 pub data Unmeasured { span: Span, missing: Missing }
 
 // Each list is in the order of travel.
-pub data Findings { defects: List<Defect>, zones: List<Zone>, unmeasured: List<Unmeasured> }
+pub data Findings {
+  defects: List<Defect>,
+  zones: List<Zone>,
+  unmeasured: List<Unmeasured>,
+  unchecked: List<Unchecked>,
+}
 
 // With `join`, a check's defects that are no further apart than that become one.
 pub fn inspect(survey: Survey, rules: [Rule], design: Design, join: Length?) -> Findings {
@@ -75,7 +81,12 @@ pub fn inspect(survey: Survey, rules: [Rule], design: Design, join: Length?) -> 
     just_bad_samples_are_covered(found, survey, rules, design)
   }
 
-  Findings { defects: found, zones: limited, unmeasured: stretches }
+  Findings {
+    defects: found,
+    zones: limited,
+    unmeasured: stretches,
+    unchecked: unchecked.find(survey, rules),
+  }
 }
 
 // Curves only matter to the check that is measured from them.

@@ -6,6 +6,7 @@ import ./inspection { Findings, Missing, Unmeasured }
 import ./limits { Check, Rule }
 import ./route { Route }
 import ./survey { Survey }
+import ./unchecked { Unchecked }
 import ./units { Length, Mph, Span, feet_text, inches_text }
 import ./zones { Zone }
 
@@ -20,14 +21,15 @@ pub fn write(
   // A limit that is a whole gauge would find nothing, and bad track would be reported as good.
   proved require limits.has_no_whole_gauge(rules, design.gauge)
 
-  parts = [
+  var parts: List<Text> = [
     heading(survey, rules, design, join, route),
     speed_limits(found.zones, route),
     defect_list(found.defects, design, route),
     unmeasured_list(found.unmeasured, route),
-    jump_list(route),
   ]
 
+  if not found.unchecked.is_empty() { parts.push(unchecked_list(found.unchecked, route)) }
+  parts.push(jump_list(route))
   parts.join("\n")
 }
 
@@ -139,6 +141,13 @@ fn missing_text(missing: Missing) -> Text {
     :cant => "cant, twist"
     :twist(length) => Check.twist(length).title()
   }
+}
+
+fn unchecked_list(stretches: [Unchecked], route: Route) -> Text {
+  rows = stretches.map(
+    stretch => span_cells(stretch.span, route) + [Check.twist(stretch.length).title()]
+  )
+  span_table("TWIST NOT FULLY CHECKED", [("Check", :left)], rows)
 }
 
 fn jump_list(route: Route) -> Text {

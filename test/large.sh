@@ -29,6 +29,7 @@ awk 'BEGIN {
 grep -qx "DEFECTS: $((2112 * (10 + 4)))" out
 grep -qx "SPEED LIMITS: $((2112 * (3 + 9)))" out
 grep -qx 'UNMEASURED: 2112' out
+grep -qx "TWIST NOT FULLY CHECKED: $((2112 * 2))" out
 grep -q '^Survey .* 0.0000 West to 389.9998 East, 2111999 ft' out
 
 # Joined, the wide gauge is one defect from each gap to the next, and a bump is one for each length
@@ -39,6 +40,7 @@ grep -q '^Survey .* 0.0000 West to 389.9998 East, 2111999 ft' out
 grep -qx "DEFECTS: $((2112 * 3 + 1))" out
 grep -qx "SPEED LIMITS: $((2112 * 3 + 1))" out
 grep -qx 'UNMEASURED: 2112' out
+grep -qx "TWIST NOT FULLY CHECKED: $((2112 * 2))" out
 
 # The longest chain: every other sample has wide gauge, with no gaps.
 awk 'BEGIN {
