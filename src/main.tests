@@ -504,11 +504,15 @@ data Files {
 }
 
 fn run_on_files(files: Files, options: Str) -> CommandResult {
+  write_files(files)
+  run_with(options)
+}
+
+fn write_files(files: Files) {
   write_rows("survey.csv", "distance_ft,gauge_in,cant_in {files.survey}")
   write_rows("limits.csv", "check,length_ft,over_in,speed_mph {files.limits}")
   write_rows("mileposts.csv", "section,from_mp,to_mp {files.mileposts}")
   write_rows("curves.csv", "section,milepost,cant_in {files.curves}")
-  run_with(options)
 }
 
 fn write_rows(name: Str, rows: Str) { write_file(name, "{rows.replace(" ", "\n")}\n") }
@@ -1171,5 +1175,79 @@ test "unchecked twist stops at the ends of the survey" with scenarios {
   with_tool(() => {
     expect run_on_files(files, "--start 10 --direction up --spacing 1")
       == CommandResult { stdout: expected }
+  })
+}
+
+const one_curve = Files {
+  survey: "0,56.5,0 10,56.5, 20,56.5,0",
+  limits: "cant,,1,0",
+  mileposts: "Main,0,100",
+  curves: "Main,9,0 Main,9.1,3 Main,9.2,3 Main,9.3,0",
+}
+
+// The first sample is right at the last point.
+test "the report warns of a curves file that stops before the survey" with scenarios {
+  expected = """
+    Survey         9.3000 Main to 9.3038 Main, 20 ft, mileposts going up
+    Samples        3, spaced 10 ft
+    Nominal gauge  56.5 in
+    Curve points   4, left rail positive
+    Checked        cant
+    NOT CHECKED    wide gauge, narrow gauge, total cant, twist (no limits in the table)
+    WARNING        the survey doesn't end in a line break, so it may have been cut off
+    WARNING        no sample lies between the first and last curve points, so cant is measured from level
+
+    SPEED LIMITS: none
+
+    DEFECTS: none
+
+    UNMEASURED: none
+
+    MILEPOST JUMPS: none
+
+    """
+  with_tool(() => {
+    write_files(one_curve)
+    write_file("survey.csv", "distance_ft,gauge_in,cant_in\n0,56.5,0\n10,56.5,0\n20,56.5,0")
+    expect run_with("--start 9.3 --direction up --spacing 10 {left_positive}")
+      == CommandResult { stdout: expected }
+  })
+}
+
+test "one sample just inside the curve points is enough for no warning" with scenarios {
+  expected = """
+    Survey         9.2999 Main to 9.3037 Main, 20 ft, mileposts going up
+    Samples        3, spaced 10 ft
+    Nominal gauge  56.5 in
+    Curve points   4, left rail positive
+    Checked        cant
+    NOT CHECKED    wide gauge, narrow gauge, total cant, twist (no limits in the table)
+
+    SPEED LIMITS: none
+
+    DEFECTS: none
+
+    UNMEASURED: 1
+    From         To           Odometer  Length  Not measured
+    9.2999 Main  9.3037 Main         0   20 ft  cant, twist
+
+    MILEPOST JUMPS: none
+
+    """
+  with_tool(() => {
+    expect run_on_files(one_curve, "--start 9.2999 --direction up --spacing 10 {left_positive}")
+      == CommandResult { stdout: expected }
+  })
+}
+
+test "the report warns of one curve point, and of a curve that falls between two samples"
+    with scenarios {
+  points = each("Main,10,0", "Main,10.001,0", "Main,10,0 Main,10.0005,3 Main,10.001,0")
+  with_tool(() => {
+    outcome = run_on_files(
+      Files { ..one_curve, curves: points },
+      "--start 10 --direction up --spacing 10 {left_positive}",
+    )
+    expect outcome.stdout.contains("WARNING        no sample lies between the first and last curve")
   })
 }
