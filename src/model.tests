@@ -406,7 +406,7 @@ fn jump_rows(laid: Laid) -> List<Text> {
 
 fn ticks_on(piece: Piece) -> Set<Int> { Set.of(List.filled_by(piece.ticks, k => piece.low + k)) }
 
-fn warning_lines(points: [Point], limits: [Row], unended: Unended) -> List<Text> {
+fn warning_lines(points: [Point], limits: [Row], laid: Laid, unended: Unended) -> List<Text> {
   var doubts = List<Text>()
 
   // Two early steps together are no gap, so the row between them could be dropped unnoticed.
@@ -425,6 +425,18 @@ fn warning_lines(points: [Point], limits: [Row], unended: Unended) -> List<Text>
 
   if unended.survey {
     doubts.push("the survey doesn't end in a line break, so it may have been cut off")
+  }
+
+  if laid.plan is some(plan) {
+    ticks = stakes_of(plan, laid).map(stake => tick_of(stake, laid))
+    is_inside = points.any(
+      point => ticks.any(tick => tick < point.tick) and ticks.any(tick => tick > point.tick)
+    )
+    if not is_inside {
+      doubts.push(
+        "no sample lies between the first and last curve points, so cant is measured from level"
+      )
+    }
   }
 
   doubts.map(doubt => "WARNING        {doubt}")
@@ -576,7 +588,7 @@ fn expect_models_report(
   ends = "{place(0, laid)} to {place(laid.last_tick, laid)}, {feet(laid.last_tick)} ft"
   expect report.starts_with("Survey         {ends}, mileposts going {direction(laid)}\n")
   checked_line = 3 + [plan is not none, reach is not none].count(has_line => has_line)
-  expect end_of_heading(report, checked_line) == warning_lines(points, limits, unended)
+  expect end_of_heading(report, checked_line) == warning_lines(points, limits, laid, unended)
   if plan is some(given) {
     expect report.lines()[3]
       == "Curve points   {stakes_of(given, laid).size}, {rail(given)} rail positive"
@@ -667,10 +679,11 @@ test "the report matches the model for any curves" (
   others: List<Drawn>,
   rows: List<Row>,
   trip: Trip,
+  unended: Unended,
   plan: Plan,
 ) with scenarios {
   limits = without_conflicts(rows + [Row { kind: :cant, over: 1, speed: 25 }])
-  expect_models_report([first] + others, limits, trip, plan: plan)
+  expect_models_report([first] + others, limits, trip, unended, plan)
 }
 
 // Generated plans are short too. These have curves along all of a long survey.
