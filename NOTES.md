@@ -12,7 +12,7 @@
 6. A milepost jump never lengthens or splits a defect.
 7. A crew can always tell which of two repeated mileposts is meant.
 8. No report is made from a table with a gauge limit of half the nominal gauge or more.
-9. A report always warns of each twist that is shorter than the spacing, and of a survey that doesn't end in a line break.
+9. A report always warns of each twist that is shorter than the spacing, of a survey that doesn't end in a line break, and of curves with no sample strictly between their first and last points.
 10. A warning never changes a defect, a speed limit or an unmeasured stretch.
 11. A reading is in a cant defect exactly when it is further from its design than the table allows. With `--join`, that holds for the parts that are joined.
 12. Each place has the same design cant, on the same rail, whichever way the car ran and however the mileposts jump or repeat.
@@ -28,6 +28,7 @@
 - The design cant is taken at each sample's exact place, and not at the rounded milepost that the report gives. It is rounded to the nearest 0.0001 in, with halves away from zero.
 - A curves file with one point, whose cant is 0, is accepted, and means that the whole line is level.
 - A curves file is checked in full, even where it lies beyond the survey, or the table has no `cant` rows.
+- The warning about curves goes by where the samples are, whether or not they have a cant, or the table has `cant` rows.
 - NOT CHECKED only names total cant in a run with `--curves`.
 - Twist is taken over every length that has a sample at either end. If the other end is between two samples, the cant there is taken on the straight line between them, and the twist is rounded up to 0.0001 in.
 - A sample's twist is the worst of the lengths that end at it, or since the sample before it. A defect covers all the lengths of its samples, and its "Worst at" is the far end of the worst one.

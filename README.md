@@ -130,6 +130,7 @@ A **WARNING** at the end of the heading means that the track may be worse than t
 1. Most samples are closer than `--spacing`, so missing rows may go unnoticed.
 2. A twist is shorter than `--spacing`. It is still checked, with the cant taken to run straight between samples. So a rise of 3 in between samples 10 ft apart counts as a 3 ft twist of 0.9 in, though it could be all 3. Each such length gets a line, in the order of the Checked line.
 3. The survey doesn't end in a line break, so it may have been cut off. It is read as it is, since some whole files end that way too, but a last cant of 3 could have been 3.9. A survey that was cut exactly at a line's end can't be noticed, so check that the heading's Survey line reaches as far as the car ran. The other files get no such warning.
+4. With `--curves`, no sample lies strictly between the first and last curve points, so all cant is measured from level. The file may have been cut off, or be for another part of the line. A file with one point always gets this. **A curves file that stops partway along the survey can't be noticed,** if it stops at a level point: the rest of the track is then taken to be level, and a curve there that has lost its cant is no defect.
 
 ## The files
 All four are CSV in UTF-8 with a header, as in example/. Other columns are ignored. Each row has to be on one line, so that a stray quote can't hide a row. Feet have up to 3 decimal places, and inches and mileposts up to 4.

@@ -58,6 +58,11 @@ pub fn Profile.cant_at(self, at: Feet) -> Cant {
   on_ramp(at, @points[next - 1], @points[next])
 }
 
+// Whether a place is strictly between the first and last points.
+pub fn Profile.surrounds(self, at: Feet) -> Bool {
+  @points[0].at < at < @points[@points.size - 1].at
+}
+
 pub proof fn has_one_cant_at(profile: Profile, a: Int, b: Int, at: Int) {
   require profile.has_cant_at(a, at) and profile.has_cant_at(b, at)
   claim a == b

@@ -54,15 +54,15 @@ fn heading(survey: Survey, rules: [Rule], design: Design, join: Length?, route: 
     rows.push(["NOT CHECKED", "{skipped.join(", ")} (no limits in the table)"])
   }
 
-  for warning in warnings(survey, rules) { rows.push(["WARNING", warning_text(warning)]) }
+  for warning in warnings(survey, rules, design) { rows.push(["WARNING", warning_text(warning)]) }
 
   unicode.format_table(rows, [])
 }
 
 // A reason that the track may be worse than the report says.
-type Warning = dense_samples | short_twist(Length) | cut_off
+type Warning = dense_samples | short_twist(Length) | cut_off | curves_missed
 
-fn warnings(survey: Survey, rules: [Rule]) -> List<Warning> {
+fn warnings(survey: Survey, rules: [Rule], design: Design) -> List<Warning> {
   claim every rule in rules {
     if rule.check is :twist(length) {
       result.has(:short_twist(length)) == (length < survey.spacing)
@@ -78,6 +78,11 @@ fn warnings(survey: Survey, rules: [Rule]) -> List<Warning> {
   }
 
   if not survey.ends_in_line_break { found.push(:cut_off) }
+  if design.curves is some(curves)
+      and not survey.samples.any(sample => curves.profile.surrounds(sample.distance)) {
+    found.push(:curves_missed)
+  }
+
   found
 }
 
@@ -87,6 +92,8 @@ fn warning_text(warning: Warning) -> Text {
     :short_twist(length) => "{Check.twist(length).title()} is shorter than --spacing, "
       + "so it may be worse than the samples show"
     :cut_off => "the survey doesn't end in a line break, so it may have been cut off"
+    :curves_missed =>
+      "no sample lies between the first and last curve points, " + "so cant is measured from level"
   }
 }
 
