@@ -110,6 +110,42 @@ test "ditto marks in a column of notes don't hide the row that says to stop" wit
   })
 }
 
+fn refused_for_lone_cr(place: Str) -> CommandResult {
+  refused("{place}: a CR isn't followed by an LF")
+}
+
+test "nor do ditto marks that only a CR parts" with scenarios {
+  with_tool(() => {
+    write_file("survey.csv", "distance_ft,gauge_in,cant_in\n0,58.5,0\n10,58.5,0\n")
+    write_file(
+      "limits.csv",
+      "check,length_ft,over_in,speed_mph,note\nwide_gauge,,1,25,\"\rwide_gauge,,1.5,0,\"\n",
+    )
+    expect run_with(usual) == refused_for_lone_cr("limits.csv:2")
+
+    write_file("limits.csv", "check,length_ft,over_in,speed_mph\nwide_gauge,,1.5,0\n")
+    write_file(
+      "survey.csv",
+      "distance_ft,gauge_in,cant_in,note\r\n0,56.5,0,\"fine\"\r\n"
+        + "10,56.5,0,\"\r15,58.5,0,\"\r\n20,56.5,0,\r\n",
+    )
+    expect run_with(usual) == refused_for_lone_cr("survey.csv:3")
+  })
+}
+
+test "ditto marks and a CR don't hide a section or a curve point" with scenarios {
+  (name, text) = each(
+    ("mileposts.csv", "section,from_mp,to_mp,note\nMain,0,20,\"\rSpur,5,6,\"\n"),
+    ("curves.csv", "section,milepost,cant_in,note\n,0,0,\"\r,1,4,\"\n,2,0,\n"),
+  )
+
+  with_tool(() => {
+    write_files(Files {})
+    write_file(name, text)
+    expect run_with("{usual} {left_positive}") == refused_for_lone_cr("{name}:2")
+  })
+}
+
 test "a start that could be two places is refused" with scenarios {
   with_tool(() => {
     expect run_with("--start 12.45 --direction up --spacing 10")
