@@ -35,6 +35,60 @@ test "whatever the other columns hold, each line is read or the file is refused"
   }
 }
 
+table Ending | text: Str {
+  lf         | "\n"
+  cr_lf      | "\r\n"
+  cr         | "\r"
+}
+
+// This tries every mix, since a drawn file seldom has two stray quotes and nothing else wrong.
+test "whatever ends the lines, each is read or the file is refused" {
+  var text = "", is_sound = true
+  for id in ["id", "0", "1"] {
+    note = each(Note.all)
+    ending = each(Ending.all)
+    text.add("{id},{note.text}{ending.text}")
+    if not note.is_whole or ending is :cr { is_sound = false }
+  }
+
+  if is_sound { expect ids_in(text) == ["0", "1"] } else { expect ids_in(text) is none }
+}
+
+table Symbol | text: Str {
+  letter     | "a"
+  comma      | ","
+  quote      | `"`
+  cr         | "\r"
+  lf         | "\n"
+}
+
+fn problem_in(text: Str) -> Problem? {
+  {
+    var rows = open(text, ["id"])
+    while rows.next() {}
+  } catch problem {
+    return problem
+  }
+
+  none
+}
+
+test "a file is refused at its first CR that no LF follows, wherever that is" (
+  symbols: List<Symbol>,
+) {
+  problem = problem_in("id\n" + symbols.map(symbol => "{symbol.text}").join(""))
+  var line = 2
+  for at, symbol in symbols {
+    if symbol is :lf { line += 1 }
+    if symbol is :cr and symbols.get(at + 1) is not some(:lf) {
+      expect problem == Problem { line, message: "a CR isn't followed by an LF" }
+      return
+    }
+  }
+
+  expect not (problem?.message else "").contains("CR")
+}
+
 type Heading = id | upper_id | flag | upper_flag | unnamed
 
 table typed(heading: Heading) -> Str {
