@@ -20,6 +20,7 @@
 14. Each defect that is found without `--join` lies within just one defect of its check that is found with it.
 15. Joining never raises or removes a speed limit on any piece of track.
 16. Each length of twist that lies within the survey and reaches across missing cant lies within one row of TWIST NOT FULLY CHECKED, under its check.
+17. No quote hides a row, whether the lines end in LF, CR LF or CR.
 
 ## Other rules
 - Each check makes its own defects, so wide gauge followed at once by narrow gauge is two. Cant that flips from one side of its design to the other while over the limit is one, and so is total cant that flips from one rail to the other. A curve's points don't split a defect.
@@ -42,4 +43,5 @@
 - A survey that runs off an end of the line is refused.
 - A table is refused if it lists a deviation twice for a check, or gives a larger one a higher speed.
 - Section names are compared without regard to case, invisible characters, or the kind and number of spaces between words. A curve point's section is empty if it has nothing else.
+- A file with a lone CR is refused at the first one, before any other fault in its header or rows. Lines are counted by LF.
 - A number with too many decimal places is refused, and never rounded. So is a gauge or cant beyond 100 in, or a gauge of 0 or less.

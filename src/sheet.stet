@@ -8,6 +8,11 @@ pub data Problem { line: Int? = none, message: Text }
 pub type Sheet { reader: csv.Reader, names: List<Text> }
 
 pub fn open(text: Str, columns: [Str]) -> Sheet {
+  // `csv` allows one inside quotes, but two ditto marks around it would then swallow a row.
+  if find_lone_cr(text) is some(at) {
+    fail Problem { line: 1 + text[..at].count("\n"), message: "a CR isn't followed by an LF" }
+  }
+
   // The header is read as a row, since `csv.named_reader` refuses any name that is there twice.
   var sheet = Sheet { reader: csv.reader(text, ','), names: [] }
   if sheet.next_line() {
@@ -23,6 +28,17 @@ pub fn open(text: Str, columns: [Str]) -> Sheet {
   }
 
   sheet
+}
+
+// The first CR that no LF follows.
+fn find_lone_cr(text: [u8]) -> Int? {
+  var next = 0
+  while text[next..].find('\r') is some(offset) {
+    next += offset + 1
+    if text.get(next) != '\n' { return next - 1 }
+  }
+
+  none
 }
 
 // CSV lets a quoted cell have several lines, but two ditto marks would then swallow a row.
