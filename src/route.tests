@@ -35,6 +35,12 @@ test "a car can travel down the line" {
     == "2740: 20.0000 East > 11.5000 Bypass; 8020: 10.5000 Bypass > 11.0000 West"
 }
 
+test "a repeat needn't be of the section just before" {
+  line = mileposts.parse("section,from_mp,to_mp\nA,0,10\nB,20,20.05\nC,9.9,15")
+  run = Route(line, Spot { milepost: 9, section: none }, :up, Span { from: 0, to: 10560 })
+  expect run.jumps().map(jump => jump.repeats) == [false, true]
+}
+
 test "jumps outside the survey are left out" {
   expect jump_list(route(11.1, none, each(Direction.all), 100)) == ""
 }
