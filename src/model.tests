@@ -397,7 +397,13 @@ fn jump_rows(laid: Laid) -> List<Text> {
     becomes = label(laid, section, 0)
     if tick < 0 or tick > laid.last_tick or at.cut(' ').0 == becomes.cut(' ').0 { continue }
 
-    repeats = ticks_on(left).has_any(ticks_on(entered))
+    // The file lists the sections in the order that a car going up meets them.
+    repeats = if laid.trip.is_up {
+      laid.pieces[..section].any(piece => ticks_on(piece).has_any(ticks_on(entered)))
+    } else {
+      laid.pieces[section..].any(piece => ticks_on(piece).has_any(ticks_on(left)))
+    }
+
     rows.push("{at} {becomes} {odometer_at(tick, laid)} {if repeats { "repeat" } else { "jump" }}")
   }
 

@@ -166,6 +166,13 @@ pub spec fn Route.meets_at(self, jump: Jump, back: Section, ahead: Section) -> B
     and high.milepost == ahead.from
 }
 
+// Whether some stretch of this section's mileposts is also on a section before it.
+pub spec fn has_earlier_mileposts(sections: [Section], k: Int) -> Bool {
+  k < sections.size and any earlier in 0..k {
+    max(sections[earlier].from, sections[k].from) < min(sections[earlier].to, sections[k].to)
+  }
+}
+
 // Whether the car passed this position on the line.
 pub spec fn Route.passes(self, position: Feet) -> Bool {
   first = @position_at(@traveled.from)
@@ -185,7 +192,10 @@ pub fn Route.jumps(self) -> List<Jump> {
   claim every jump in result {
     @traveled.covers(jump.distance)
       and jump.leaves.milepost != jump.enters.milepost
-      and any k in 1..sections.size { @meets_at(jump, sections[k - 1], sections[k]) }
+      and any k in 1..sections.size {
+        @meets_at(jump, sections[k - 1], sections[k])
+          and jump.repeats == has_earlier_mileposts(sections, k)
+      }
   }
 
   var jumps = List<Jump>()
