@@ -38,7 +38,7 @@
 - An unmeasured stretch reaches from the last reading before it to the first one after it, or to an end of the survey. A sensor's gaps are listed even if the table has no limits for it.
 - TWIST NOT FULLY CHECKED only comes from missing cant. A survey that has all its cant, but is shorter than a twist, is listed for that twist under UNMEASURED alone.
 - A place right at a milepost jump is named on the section that the car is entering.
-- A jump is called a repeat if the two sections that meet there have mileposts in common. Sections further apart aren't compared.
+- A change of section where the mileposts carry on isn't listed, even if the later section goes on to repeat some.
 - A mile is 5,280 ft of travel from `--start`. The odometer isn't corrected for drift, and a long or short mile needs a new section.
 - A survey that runs off an end of the line is refused.
 - A table is refused if it lists a deviation twice for a check, or gives a larger one a higher speed.

@@ -125,6 +125,7 @@ From            To              Odometer  Length  Defect         Worst  Worst at
 - A defect reaches from its first over-limit sample to its last, so one sample has a length of 0. A twist defect covers all the track that it was measured over. That adds the length of twist before its first sample, and up to a step more if the samples don't fit that length evenly.
 - **UNMEASURED** track has no speed set, and is not known to be good. That holds even between two readings that call for STOP, so its speed is for the inspector to decide. It includes twist where the cant lasted for less than the twist's length.
 - **TWIST NOT FULLY CHECKED** is track where missing cant may hide a twist. No twist is computed across missing cant, so one lost reading can hide a 62 ft twist, though only 2 ft is unmeasured. For each length of twist, each stretch of unmeasured cant is extended by that length at both ends, but not beyond the survey, and those that touch or overlap are one row. Check that twist by hand along all of the row. The rows are in order of their start, and then of the Checked line. They set no speed and don't affect `--join`. They may overlap defects, since the lengths that have all their cant are still checked. The table is left out if it has no rows.
+- In **MILEPOST JUMPS**, a jump is called a repeat if the later of its two sections has mileposts in common with any earlier section. That goes by the file's order, whichever way the car ran, and sharing just an end doesn't count.
 
 A **WARNING** at the end of the heading means that the track may be worse than the report says. It changes nothing that is found, and the exit code is still 0. They come in this order:
 1. Most samples are closer than `--spacing`, so missing rows may go unnoticed.
@@ -193,6 +194,7 @@ They only know what the samples show:
 - All that is found lies within the survey, and each distance there gets the milepost and section of a point within 0.264 ft of it.
 - Two places that are a foot or more apart never get the same milepost and section.
 - The jumps that are listed are those that the car passed, with the right distance and mileposts.
+- A jump is called a repeat exactly when the later of its sections shares more than an end with the mileposts of an earlier one.
 
 **Proved of the curves:**
 - A milepost and section are only placed on the line if they can mean just one place. The points that are accepted are in order along the track, and begin and end level.
@@ -210,7 +212,7 @@ They only know what the samples show:
 - That a length of twist with both ends between samples is never worse than those that are looked at.
 - Matching `--section` or a point's section to a section's name, and refusing names that differ only in case, spaces or invisible characters.
 - The order of the defects, unmeasured stretches and jumps, which of equally bad readings is given, and that touching speed limits of one speed share a row.
-- Which section names a place right at a jump, and whether a jump is called a repeat.
+- Which section names a place right at a jump.
 - The warning about dense samples, the order of the warnings, and that the report's tables are exactly the same with one as without.
 - That no input makes it crash. Sizes, ranges and overflow that aren't proved are checked as it runs, and would stop it with no report.
 

@@ -212,7 +212,9 @@ pub fn Route.jumps(self) -> List<Jump> {
       distance: @traveled.from + gone,
       leaves,
       enters,
-      repeats: ahead.from < back.to and back.from < ahead.to,
+      repeats: @line.sections[..k].any(
+        earlier => ahead.from < earlier.to and earlier.from < ahead.to
+      ),
     })
   }
 
