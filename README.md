@@ -218,4 +218,4 @@ They only know what the samples show:
 
 Besides examples, the warnings and all five of the report's tables are compared with a slow model, on generated surveys, tables of limits, lines, curves, lengths for `--join` and odometer readings. All the test data is made up.
 
-The files are held in memory. A 400-mile survey with a sample at each foot took half a second and 210 MB. With a defect every few feet, it took 3 seconds and 1.5 GB. Adding 4,000 curves makes little difference, unless the line has hundreds of sections: with 200, they add a second. `--join` adds little, and saves time and memory where there is much to join.
+The files are held in memory. A 400-mile survey with a sample at each foot took half a second and 210 MB. With a defect every few feet, it took 3 seconds and 1.5 GB. Adding 4,000 curves makes little difference. The time to read them grows with the points times the sections: with a point at every 0.001 mile, 400 sections of a mile took under a second. `--join` adds little, and saves time and memory where there is much to join.

@@ -11,7 +11,9 @@ pub type Milepost = Miles where -100_000 <= it <= 100_000, "must be within 100,0
 const feet_per_unit: Feet = 0.528
 
 // A position is a number of feet along the track from the start of the line, and `start` is one.
-pub data Section { name: Text, from: Milepost, to: Milepost, start: Feet } where from < to
+// `key` is the name's `name_key`, which is too slow to work out for each comparison.
+pub data Section { name: Text, key: Text, from: Milepost, to: Milepost, start: Feet }
+  where from < to
 
 pub fn Section.position_of(self, milepost: Milepost) -> Feet {
   @start + feet_per_unit * (milepost - @from).units
@@ -41,6 +43,7 @@ pub type Line { pub readonly sections: List<Section> }
   claim every later in 0..@sections.size {
     every earlier in 0..later { @sections[earlier].name != @sections[later].name }
   }
+  claim every section in @sections { section.key == name_key(section.name) }
 
 pub fn Line.end(self) -> Feet { @sections[@sections.size - 1].end() }
 
@@ -84,7 +87,7 @@ pub fn parse(text: Str) -> Line {
   while rows.next() {
     name = name_in(rows)
     key = name_key(name)
-    if sections.any(other => other.name == name or name_key(other.name) == key) {
+    if sections.any(other => other.key == key) {
       fail rows.bad_cell("section", "a new name, so that repeated mileposts can be told apart")
     }
 
@@ -92,7 +95,7 @@ pub fn parse(text: Str) -> Line {
     to = milepost_in(rows, "to_mp")
     if to <= from { fail rows.bad_cell("to_mp", "more than from_mp") }
     start: Feet = if sections.last() is some(previous) { previous.end() } else { 0 }
-    sections.push(Section { name, from, to, start })
+    sections.push(Section { name, key, from, to, start })
   }
 
   if sections.is_empty() { fail Problem { message: "there are no sections" } }

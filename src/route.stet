@@ -5,6 +5,11 @@ import ./units { Distance, Feet, Span, feet_text }
 // A place as the user gives it, who may leave out its section.
 pub data Spot { milepost: Milepost, section: Text? }
 
+spec fn is_named(section: Section, name: Text?) -> Bool {
+  wanted = name else return true
+  mileposts.name_key(wanted) == mileposts.name_key(section.name)
+}
+
 spec fn Spot.could_be_on(self, section: Section) -> Bool {
   is_named(section, @section) and section.from <= @milepost <= section.to
 }
@@ -85,23 +90,14 @@ pub fn position_of(line: Line, spot: Spot, section_field: Str) -> Feet {
     if spot.is_only_at(line, position) { succeeds }
   }
 
-  named = line.sections.filter(section => is_named(section, spot.section))
-  prove every section in line.sections { is_named(section, spot.section) == named.has(section) }
-  prove every section in named { line.sections.has(section) }
-  if spot.section is some(name) and named.is_empty() {
+  key = spot.section.map(name => mileposts.name_key(name))
+  if spot.section is some(name) and not line.sections.any(section => section.key == key) {
     fail Misfit { message: "the line has no section named \"{name}\"" }
   }
 
-  holders = named.filter(section => section.from <= spot.milepost <= section.to)
-  prove every section in holders {
-    line.sections.has(section) and is_named(section, spot.section)
-  }
-
-  prove every section in line.sections {
-    if is_named(section, spot.section) and section.from <= spot.milepost <= section.to {
-      holders.has(section)
-    }
-  }
+  holders = line.sections.filter(section => {
+    section.from <= spot.milepost <= section.to and (key is none or section.key == key)
+  })
 
   first = holders.first() else fail Misfit {
     message: "milepost {spot.milepost} is not on {spot.section else "the line"}",
@@ -118,11 +114,6 @@ pub fn position_of(line: Line, spot: Spot, section_field: Str) -> Feet {
   }
 
   position
-}
-
-fn is_named(section: Section, name: Text?) -> Bool {
-  wanted = name else return true
-  mileposts.name_key(wanted) == mileposts.name_key(section.name)
 }
 
 pub fn Route.place(self, distance: Distance) -> Place {
