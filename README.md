@@ -189,6 +189,11 @@ They only know what the samples show:
 - Cant that lasts for less than a twist's length is listed for that twist, and no other track is.
 - A defect, with any length of twist behind it, shares at most an end with a stretch that is unmeasured for its check.
 
+**Proved of TWIST NOT FULLY CHECKED:**
+- Each length of twist in the table that lies within the survey and meets missing cant lies within a row, under its check. That holds wherever its ends are, on a sample or not.
+- All of each row is within the survey, and within its twist's length of a stretch where the cant is unmeasured.
+- Curves and `--join` don't change the rows.
+
 **Proved of the mileposts:**
 - The survey starts where `--start` and `--section` say. A start that could be two places or none is refused, and so is a survey that runs off the line. No other is refused for where it lies.
 - All that is found lies within the survey, and each distance there gets the milepost and section of a point within 0.264 ft of it.
@@ -211,7 +216,8 @@ They only know what the samples show:
 - Reading the files and options, passing them to the proved code, and printing the report. That includes accepting good files, reading each row as it was written, noticing how the survey ends, naming the right line in a refusal, and the Design column.
 - That a length of twist with both ends between samples is never worse than those that are looked at.
 - Matching `--section` or a point's section to a section's name, and refusing names that differ only in case, spaces or invisible characters.
-- The order of the defects, unmeasured stretches and jumps, which of equally bad readings is given, and that touching speed limits of one speed share a row.
+- That stretches of unchecked twist that touch share a row.
+- The order of the defects, unmeasured stretches, unchecked twist and jumps, which of equally bad readings is given, and that touching speed limits of one speed share a row.
 - Which section names a place right at a jump.
 - The warning about dense samples, the order of the warnings, and that the report's tables are exactly the same with one as without.
 - That no input makes it crash. Sizes, ranges and overflow that aren't proved are checked as it runs, and would stop it with no report.

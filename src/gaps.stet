@@ -107,6 +107,12 @@ pub spec fn lists_every_gap(spans: [Span], survey: Survey, has_data: [Bool]) -> 
     }
 }
 
+pub spec fn are_in_order(spans: [Span]) -> Bool {
+  every later, span in spans {
+    every earlier in 0..later { spans[earlier].to <= span.from }
+  }
+}
+
 // The stretches with no data. Each reaches from the last reading before it to the first one after
 // it, or to an end of the survey.
 pub fn unmeasured(survey: Survey, has_data: [Bool]) -> List<Span> {
@@ -116,6 +122,7 @@ pub fn unmeasured(survey: Survey, has_data: [Bool]) -> List<Span> {
   // No other track is listed.
   claim every span in result { has_no_data(span, survey, has_data) }
   claim every span in result { is_gap(span, survey, has_data) }
+  claim are_in_order(result)
 
   samples = survey.samples
   var spans = List<Span>(), next = 0
@@ -125,6 +132,7 @@ pub fn unmeasured(survey: Survey, has_data: [Bool]) -> List<Span> {
     }
 
     invariant next == 0 or next == samples.size or has_data[next - 1]
+    invariant every span in spans { next > 0 and span.to <= samples[next - 1].distance }
 
     if not has_data[next] or (next > 0 and survey.skips_before(next)) {
       first = max(next - 1, 0)

@@ -62,6 +62,14 @@ pub fn inspect(survey: Survey, rules: [Rule], design: Design, join: Length?) -> 
     }
   }
 
+  // Where missing cant kept a twist from being computed, all of its length is listed. Neither
+  // the design nor joining has any say in that list.
+  claim every rule in rules {
+    if rule.check is :twist(length) { unchecked.lists_each_twist(result.unchecked, survey, length) }
+  }
+
+  claim result.unchecked == unchecked.find(survey, rules)
+
   // The report can give each of these a milepost, and a crew finds the worst reading in its defect.
   claim every defect in result.defects {
     survey.includes(defect.span) and defect.span.covers(defect.worst.at)

@@ -3,26 +3,116 @@
 import ./gaps
 import ./limits { Rule }
 import ./survey { Survey }
-import ./units { Length, Span }
+import ./units { Feet, Length, Span }
 
 // Track on which some twists of this length weren't computed.
 pub data Unchecked { span: Span, length: Length }
 
+// Whether the track from `from` to `to` has a sample with no cant, or any of a step that wasn't
+// measured.
+pub spec fn lacks_cant(survey: Survey, from: Feet, to: Feet) -> Bool {
+  samples = survey.samples
+  any at in 1..samples.size {
+    samples[at - 1].distance <= to
+      and from <= samples[at].distance
+      and (samples[at - 1].cant is none or samples[at].cant is none or survey.skips_before(at))
+  }
+}
+
+// Whether each twist of this length that is within the survey, and lacks cant, is within one row.
+pub spec fn lists_each_twist(found: [Unchecked], survey: Survey, length: Length) -> Bool {
+  every from: Feet {
+    every to: Feet {
+      if survey.start() <= from
+          and to <= survey.end()
+          and to.units - from.units == length.units
+          and lacks_cant(survey, from, to) {
+        any row in found {
+          row.length == length and row.span.covers(from) and row.span.covers(to)
+        }
+      }
+    }
+  }
+}
+
+// Whether all of the row is within its length of one of the gaps.
+spec fn Unchecked.is_near(self, without_cant: [Span]) -> Bool {
+  every place: Feet {
+    if @span.covers(place) {
+      any gap in without_cant { gap.from - @length <= place <= gap.to + @length }
+    }
+  }
+}
+
+// Whether each gap is in a row, with the length on each side of it as far as the survey goes.
+spec fn takes_in_each(
+  found: [Unchecked],
+  without_cant: [Span],
+  length: Length,
+  survey: Survey,
+) -> Bool {
+  every gap in without_cant {
+    any row in found {
+      row.length == length
+        and row.span.from <= max(gap.from - length, survey.start())
+        and min(gap.to + length, survey.end()) <= row.span.to
+    }
+  }
+}
+
 // They are in order of their start, and then of the rules.
 pub fn find(survey: Survey, rules: [Rule]) -> List<Unchecked> {
+  claim every rule in rules {
+    if rule.check is :twist(length) { lists_each_twist(result, survey, length) }
+  }
+
+  // No other track is listed.
+  claim every row in result {
+    survey.includes(row.span) and row.is_near(gaps.unmeasured(survey, survey.has_cant()))
+  }
+
   without_cant = gaps.unmeasured(survey, survey.has_cant())
   var found = List<Unchecked>()
-  for rule in rules {
+  for done, rule in rules {
+    invariant every earlier in rules[..done] {
+      if earlier.check is :twist(length) { takes_in_each(found, without_cant, length, survey) }
+    }
+
     if rule.check is :twist(length) { found.append(around(without_cant, length, survey)) }
   }
 
-  found.sorted_by(stretch => stretch.span.from.units)
+  found.sort_by(row => row.span.from.units)
+  prove every rule in rules {
+    if rule.check is :twist(length) { lists_each_twist(found, survey, length) }
+  } by {
+    if rule.check is :twist(length) { no_twist_is_left_out(found, without_cant, length, survey) }
+  }
+
+  found
 }
 
 // Extends each gap by the length at both ends, and makes one of those that then meet.
 fn around(without_cant: [Span], length: Length, survey: Survey) -> List<Unchecked> {
+  proved require gaps.are_in_order(without_cant)
+  proved require every gap in without_cant { survey.includes(gap) }
+  claim takes_in_each(result, without_cant, length, survey)
+  claim every row in result {
+    row.length == length and survey.includes(row.span) and row.is_near(without_cant)
+  }
+
   var found = List<Unchecked>()
-  for gap in without_cant {
+  for done, gap in without_cant {
+    invariant takes_in_each(found, without_cant[..done], length, survey)
+    invariant every row in found {
+      row.length == length and survey.includes(row.span) and row.is_near(without_cant)
+    }
+
+    invariant every row in found {
+      done > 0
+        and row.span.from <= max(without_cant[done - 1].from - length, survey.start())
+        and row.span.to <= without_cant[done - 1].to + length
+    }
+
     var from = max(gap.from - length, survey.start())
     if found.last() is some(last) and from <= last.span.to {
       from = last.span.from
@@ -33,4 +123,16 @@ fn around(without_cant: [Span], length: Length, survey: Survey) -> List<Unchecke
   }
 
   found
+}
+
+// A twist that lacks cant meets a gap, and so reaches no further from it than its own length.
+proof fn no_twist_is_left_out(
+  found: [Unchecked],
+  without_cant: [Span],
+  length: Length,
+  survey: Survey,
+) {
+  require gaps.lists_every_gap(without_cant, survey, survey.has_cant())
+  require takes_in_each(found, without_cant, length, survey)
+  claim lists_each_twist(found, survey, length)
 }
