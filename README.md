@@ -158,7 +158,7 @@ A gauge limit is measured from the nominal gauge, so where a rule book says 57.5
 - the first or last cant isn't 0, or there are no points.
 
 ## How sure it is
-The proofs start from the samples, limits, sections and curve points once they have been read, and end at the lists that the report prints. They cover any run that gives a report, with or without a warning.
+The proofs start from the samples, limits, sections and curve points once they have been read, and end at the lists that the report prints. They cover any run that gives a report, with or without a warning. Of the files' text, just one thing is proved: the reader that all four share accepts none with a CR that no LF follows.
 
 They only know what the samples show:
 - **Missing data** is a sample with no reading, or too long a step between two samples. A dropped row goes unnoticed if the samples on each side are no more than 1.5 times `--spacing` apart.
@@ -211,9 +211,10 @@ They only know what the samples show:
 - No report is made from a table whose gauge limits, as they were read, include one of half the nominal gauge or more.
 - A twist in the table is warned of exactly when it is shorter than `--spacing`.
 - The cut-off warning is given exactly when the survey was found not to end in a line break.
+- The warning about curves is given exactly when there are curves, and no sample has a point on each side of it. The design is then level at every sample.
 
 **Only tested:**
-- Reading the files and options, passing them to the proved code, and printing the report. That includes accepting good files, reading each row as it was written, noticing how the survey ends, naming the right line in a refusal, and the Design column.
+- Reading the files and options, passing them to the proved code, and printing the report. That includes accepting good files, reading each row as it was written, that no quote hides one, noticing how the survey ends, naming the right line in a refusal, and the Design column.
 - That a length of twist with both ends between samples is never worse than those that are looked at.
 - Matching `--section` or a point's section to a section's name, and refusing names that differ only in case, spaces or invisible characters.
 - That stretches of unchecked twist that touch share a row.

@@ -71,6 +71,18 @@ fn warnings(survey: Survey, rules: [Rule], design: Design) -> List<Warning> {
 
   claim result.has(:cut_off) == not survey.ends_in_line_break
 
+  // Curves are warned of unless some sample has a point on each side of it.
+  claim result.has(:curves_missed)
+    == (design.curves is some(met) and every sample in survey.samples {
+      (every point in met.profile.points { point.at <= sample.distance })
+        or every point in met.profile.points { sample.distance <= point.at }
+    })
+
+  // What the warning says of the cant is true.
+  claim if result.has(:curves_missed) {
+    every sample in survey.samples { design.cant_at(sample.distance) == 0 }
+  }
+
   var found = List<Warning>()
   if survey.is_denser_than_spacing() { found.push(:dense_samples) }
   for rule in rules {

@@ -8,6 +8,10 @@ pub data Problem { line: Int? = none, message: Text }
 pub type Sheet { reader: csv.Reader, names: List<Text> }
 
 pub fn open(text: Str, columns: [Str]) -> Sheet {
+  claim if succeeds {
+    every at in 0..text.size { not is_lone_cr(text.bytes, at) }
+  }
+
   // `csv` allows one inside quotes, but two ditto marks around it would then swallow a row.
   if find_lone_cr(text) is some(at) {
     fail Problem { line: 1 + text[..at].count("\n"), message: "a CR isn't followed by an LF" }
@@ -30,8 +34,15 @@ pub fn open(text: Str, columns: [Str]) -> Sheet {
   sheet
 }
 
+pub spec fn is_lone_cr(text: [u8], at: Int) -> Bool {
+  0 <= at < text.size and text[at] == '\r' and (at == text.size - 1 or text[at + 1] != '\n')
+}
+
 // The first CR that no LF follows.
 fn find_lone_cr(text: [u8]) -> Int? {
+  claim if result is some(found) { is_lone_cr(text, found) }
+  claim every at in 0..(result else text.size) { not is_lone_cr(text, at) }
+
   var next = 0
   while text[next..].find('\r') is some(offset) {
     next += offset + 1
