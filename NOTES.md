@@ -1,7 +1,7 @@
 # Notes
 
 ## Open questions
-- Should `--join` stop at missing data? Its ticket joins any two defects of a check that are near enough, and doesn't mention missing data, but SPEC.md and rule 2 say that a defect never reaches across it. The rule is kept: two defects stay apart, however near, if their sensor gave no data between them. The track between them is unmeasured, and gets no speed from them.
+- Should other characters count as the end of a line, such as a form feed, U+0085 or U+2028? The ticket wants no quote to hide a row "whatever ends the lines", but only has a lone CR refused. Here they are ordinary text in a cell, so two ditto marks with just one of those between their rows still make one row. A file whose lines all end that way is refused.
 
 ## Rules that must always hold
 1. Every over-limit reading is in a defect, whose speed is no higher than the table allows for that reading.

@@ -123,6 +123,7 @@ From            To              Odometer  Length  Defect         Worst  Worst at
 - Each milepost comes with its section's name, so 12.4727 West and 12.4727 Bypass can't be confused.
 - Odometer is the survey's distance at the start of the row. Lengths come from it, and not from mileposts.
 - A defect reaches from its first over-limit sample to its last, so one sample has a length of 0. A twist defect covers all the track that it was measured over. That adds the length of twist before its first sample, and up to a step more if the samples don't fit that length evenly.
+- With uneven steps between samples, the car's direction can change twist's speed limits, though they always obey the table.
 - **UNMEASURED** track has no speed set, and is not known to be good. That holds even between two readings that call for STOP, so its speed is for the inspector to decide. It includes twist where the cant lasted for less than the twist's length.
 - **TWIST NOT FULLY CHECKED** is track where missing cant may hide a twist. No twist is computed across missing cant, so one lost reading can hide a 62 ft twist, though only 2 ft is unmeasured. For each length of twist, each stretch of unmeasured cant is extended by that length at both ends, but not beyond the survey, and those that touch or overlap are one row. Check that twist by hand along all of the row. The rows are in order of their start, and then of the Checked line. They set no speed and don't affect `--join`. They may overlap defects, since the lengths that have all their cant are still checked. The table is left out if it has no rows.
 - In **MILEPOST JUMPS**, a jump is called a repeat if the later of its two sections has mileposts in common with any earlier section. That goes by the file's order, whichever way the car ran, and sharing just an end doesn't count.
@@ -147,9 +148,9 @@ All four are CSV in UTF-8 with a header, as in example/. Other columns are ignor
 | `total_cant` | The cant, on either rail, measured from level whatever the design. Under UNMEASURED, "cant, twist" covers it. |
 | `twist` | The change in the measured cant between the two ends of `length_ft`, even on a ramp that was meant. It isn't warp, which is the largest difference between any two points within the length, and can be more. A table may have several lengths. |
 
-A gauge limit is measured from the nominal gauge, so where a rule book says 57.5 in on standard gauge, write 1. A table is refused if a `wide_gauge` or `narrow_gauge` row has an `over_in` of half the nominal gauge or more.
+A gauge limit is measured from the nominal gauge, so where a rule book says 57.5 in on standard gauge, write 1. A table is refused if a `wide_gauge` or `narrow_gauge` row has an `over_in` of half the nominal gauge or more. **Limits typed in millimeters may go unnoticed:** 25 is read as 25 in, so bad track passes, and the check is still listed as Checked.
 
-**The mileposts** have `section`, `from_mp` and `to_mp`. List the line's sections in their order along the track, each with its own name and with rising mileposts. Start a new one wherever the numbers jump or repeat. In the example, West's 12.5 is the same spot as Bypass's 12.45. A line that was never rerouted has one row. Names that look alike in different alphabets, such as Main with a Latin a and with a Cyrillic one, are accepted as two names, though a crew couldn't tell them apart.
+**The mileposts** have `section`, `from_mp` and `to_mp`. List the line's sections in their order along the track, each with its own name and with rising mileposts. Start a new one wherever the numbers jump or repeat. In the example, West's 12.5 is the same spot as Bypass's 12.45. A line that was never rerouted has one row. Names that only look alike are accepted as two names, though a crew couldn't tell them apart. That includes letters of different alphabets, such as Main with a Latin a and with a Cyrillic one, look-alike hyphens such as U+2010, and blanks that aren't spaces, such as U+2800.
 
 **The curves** have `section`, `milepost` and `cant_in`. Each row gives the design cant at one point, in order along the line, so a plain curve takes four: level, full cant, full cant, level. Positive cant means that the left rail is higher, looking toward rising mileposts, whichever way the car ran. The section may be empty unless the milepost could be two places, and points may lie beyond the survey. Between two points the design changes evenly with distance along the track, also across a milepost jump. Before the first and after the last, it is level. The file is refused if:
 - a point could be two places, or none;

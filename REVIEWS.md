@@ -43,3 +43,8 @@ Each was seen, with exit 0 and no warning. The first two matter most, since they
 16. **Gap 8 isn't only about alphabets.** `A-B` with a plain hyphen and with U+2010 are accepted as two names, and so are `Main` and `Main` followed by U+2800, a blank. Each pair gave two STOPs, 20 ft apart, whose places look the same.
 
 Gap 11 also grows with the number of points. On 400 sections, a design with a point at every 0.01 mile took 10 s, and at every 0.001 mile 103 s, against 0.2 s on one section. It isn't counted as a bug, since a curve needs only four points.
+
+## What the owner decided
+- **Mended:** gaps 9, 11, 12 and 15. Gap 13 gets a warning where the curves miss the whole survey, and README.md says that a file that stops partway along it can't be noticed.
+- **Left as they are, and said in README.md:** gaps 1, 8, 14 and 16.
+- **Settled:** `--join` rightly stops at its own sensor's missing data, so gap 6 is no longer an open question.
