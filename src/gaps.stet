@@ -132,7 +132,6 @@ pub fn unmeasured(survey: Survey, has_data: [Bool]) -> List<Span> {
     }
 
     invariant next == 0 or next == samples.size or has_data[next - 1]
-    invariant every span in spans { next > 0 and span.to <= samples[next - 1].distance }
 
     if not has_data[next] or (next > 0 and survey.skips_before(next)) {
       first = max(next - 1, 0)

@@ -191,6 +191,13 @@ pub fn Route.jumps(self) -> List<Jump> {
 
   var jumps = List<Jump>()
   for k in 1..@line.sections.size {
+    // Without this, the proof needs a long search.
+    invariant every done in 1..k {
+      if sections[done - 1].to != sections[done].from and @passes(sections[done].start) {
+        any jump in jumps { @meets_at(jump, sections[done - 1], sections[done]) }
+      }
+    }
+
     back = @line.sections[k - 1]
     ahead = @line.sections[k]
     gone = if @direction is :up { ahead.start - @origin } else { @origin - ahead.start }

@@ -8,8 +8,7 @@ import ./units { Feet, Length, Span }
 // Track on which some twists of this length weren't computed.
 pub data Unchecked { span: Span, length: Length }
 
-// Whether the track from `from` to `to` has a sample with no cant, or any of a step that wasn't
-// measured.
+// Whether the track from `from` to `to` meets a step that has rows missing, or no cant at one end.
 pub spec fn lacks_cant(survey: Survey, from: Feet, to: Feet) -> Bool {
   samples = survey.samples
   any at in 1..samples.size {
@@ -74,6 +73,7 @@ pub fn find(survey: Survey, rules: [Rule]) -> List<Unchecked> {
   without_cant = gaps.unmeasured(survey, survey.has_cant())
   var found = List<Unchecked>()
   for done, rule in rules {
+    // Each twist so far has all of its rows. The sort below only reorders them.
     invariant every earlier in rules[..done] {
       if earlier.check is :twist(length) { takes_in_each(found, without_cant, length, survey) }
     }
@@ -102,11 +102,7 @@ fn around(without_cant: [Span], length: Length, survey: Survey) -> List<Unchecke
 
   var found = List<Unchecked>()
   for done, gap in without_cant {
-    invariant takes_in_each(found, without_cant[..done], length, survey)
-    invariant every row in found {
-      row.length == length and survey.includes(row.span) and row.is_near(without_cant)
-    }
-
+    // The gaps are in order, so no row starts or ends later than this gap's will.
     invariant every row in found {
       done > 0
         and row.span.from <= max(without_cant[done - 1].from - length, survey.start())
