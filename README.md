@@ -135,7 +135,7 @@ A **WARNING** at the end of the heading means that the track may be worse than t
 4. With `--curves`, no sample lies strictly between the first and last curve points, so all cant is measured from level. The file may have been cut off, or be for another part of the line. A file with one point always gets this. **A curves file that stops partway along the survey can't be noticed,** if it stops at a level point: the rest of the track is then taken to be level, and a curve there that has lost its cant is no defect.
 
 ## The files
-All four are CSV in UTF-8 with a header, as in example/. Other columns are ignored. Each row has to be on one line, so that a stray quote can't hide a row. Lines end in LF or CR LF, and a CR that no LF follows is refused, even inside quotes. Feet have up to 3 decimal places, and inches and mileposts up to 4.
+All four are CSV in UTF-8 with a header, as in example/. Other columns are ignored. Each row has to be on one line, so that a stray quote can't hide a row. Only LF and CR LF end a line, and a CR that no LF follows is refused, even inside quotes. A form feed, U+0085 or U+2028 is ordinary text, so two ditto marks with just one of those between their rows make one row of them. Feet have up to 3 decimal places, and inches and mileposts up to 4.
 
 **The survey** has `distance_ft`, `gauge_in` and `cant_in`. Distance has to increase. A reading that is empty, `NA` or `NaN` means that its sensor gave no data.
 
