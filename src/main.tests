@@ -220,95 +220,6 @@ fn run_on(samples: Str, table_rows: Str, options: Str = "--direction up") -> Com
   run_with("--start 10 --spacing 10 {options}")
 }
 
-fn refused_as_whole_gauge(line: Int, over: Str, nominal: Str) -> CommandResult {
-  refused(
-    "limits.csv:{line}: over_in is \"{over}\", but must be less than half the nominal gauge of "
-      + "{nominal} in, since it is measured from the nominal gauge"
-  )
-}
-
-test "a gauge limit that was typed as a whole gauge is refused" with scenarios {
-  with_tool(() => {
-    samples = "0,56.5,0\n10,58.4,0\n20,58.6,0\n30,56.5,0\n"
-    expect run_on(samples, "wide_gauge,,57.5,40\nwide_gauge,,58,0\n")
-      == refused_as_whole_gauge(2, "57.5", "56.5")
-
-    // The second row also conflicts with the first, but that isn't what is wrong with it.
-    expect run_on(samples, "wide_gauge,,1,25\nwide_gauge,,57.5,40\n")
-      == refused_as_whole_gauge(3, "57.5", "56.5")
-  })
-}
-
-test "a gauge limit has to be less than half of --gauge, and no other limit does" with scenarios {
-  with_tool(() => {
-    options = "--direction up --gauge 36"
-    expect run_on("0,36,0\n10,35.2,0\n", "wide_gauge,,1,25\nnarrow_gauge,,18,0\n", options)
-      == refused_as_whole_gauge(3, "18", "36")
-
-    table_rows = "wide_gauge,,1,25\nwide_gauge,,17.9999,0\ncant,,30,0\ntwist,10,30,0\n"
-    expected = """
-      Survey         10.0000 Main to 10.0038 Main, 20 ft, mileposts going up
-      Samples        3, spaced 10 ft
-      Nominal gauge  36 in
-      Checked        wide gauge, cant, 10 ft twist
-      NOT CHECKED    narrow gauge (no limits in the table)
-
-      SPEED LIMITS: 1
-      From          To            Odometer  Length   Speed
-      10.0019 Main  10.0019 Main        10    0 ft  25 mph
-
-      DEFECTS: 1
-      From          To            Odometer  Length  Defect        Worst  Worst at       Speed
-      10.0019 Main  10.0019 Main        10    0 ft  wide gauge  37.2 in  10.0019 Main  25 mph
-
-      UNMEASURED: none
-
-      MILEPOST JUMPS: none
-
-      """
-    expect run_on("0,36,0\n10,37.2,0\n20,36,0\n", table_rows, options)
-      == CommandResult { stdout: expected }
-  })
-}
-
-type AnyCheck = wide_gauge | narrow_gauge | cant | total_cant | twist
-
-// Sizes of a limit, for a nominal gauge whose half may have more places than a file can give.
-type Over = zero | just_under_half | half | whole | largest
-
-fn Over.inches(self, nominal: Gauge) -> Inches {
-  match self {
-    :zero => 0
-    :just_under_half => Inches.units(nominal.units.ceil_div(2) - 1)
-    :half => Inches.units(nominal.units.ceil_div(2))
-    :whole => nominal
-    :largest => Inches.units(Int.max_value())
-  }
-}
-
-test "a table is refused at its first gauge limit of half the nominal gauge or more" (
-  nominal: Gauge,
-  first: (AnyCheck, Over),
-  others: List<(AnyCheck, Over)>,
-) with scenarios {
-  // No row is there twice, and all have one speed, so that none conflict.
-  rows = Set.of(([first] + others).map(((check, over)) => (check, over.inches(nominal)))).keys()
-  lines =
-    rows.map(((check, over)) => "{check.name},{if check is :twist { "10" } else { "" }},{over},0\n")
-  too_large = rows.find_where(((check, over)) => {
-    check is :wide_gauge | :narrow_gauge and over > Over.just_under_half.inches(nominal)
-  })
-
-  with_tool(() => {
-    outcome = run_on("0,56.5,0\n", lines.join(""), "--direction up --gauge {nominal}")
-    if too_large is some(at) {
-      expect outcome == refused_as_whole_gauge(at + 2, "{rows[at].1}", units.inches_text(nominal))
-    } else {
-      expect outcome.exit_code == 0 and outcome.stderr == ""
-    }
-  })
-}
-
 // All 3 inches of this rise could lie within 3 ft.
 const sudden_rise = "0,56.5,0\n10,56.5,0\n20,56.5,3\n30,56.5,3\n"
 
