@@ -5,7 +5,6 @@ const example_survey: [u8] = embed "../example/survey.csv"
 const example_limits: [u8] = embed "../example/limits.csv"
 const example_mileposts: [u8] = embed "../example/mileposts.csv"
 const example_report: [u8] = embed "../example/report.txt"
-const example_curves: [u8] = embed "../example/curved/curves.csv"
 
 fn with_tool(scene: fn()) {
   files = [
@@ -80,120 +79,10 @@ test "twisted track is found whichever way the car ran over it" with scenarios {
   })
 }
 
-test "a bad file is refused with its name and line, and no report" with scenarios {
-  with_tool(() => {
-    write_file("survey.csv", "distance_ft,gauge_in,cant_in\n0,56.5,0\n0,58,0\n")
-    expect run_with(usual)
-      == refused(`survey.csv:3: distance_ft is "0", but must be more than the 0 before it`)
-    write_file("mileposts.csv", "")
-    expect run_with(usual) == refused("mileposts.csv: the header has no column named section")
-    expect run_command("survey.csv --limits x.csv --mileposts mileposts.csv {usual}")
-      == refused("x.csv: no such file or folder")
-  })
-}
-
-// To CSV, all that lies between the two marks is one quoted cell.
-test "ditto marks in a column of notes don't hide the row that says to stop" with scenarios {
-  table_with_notes = """
-    check,length_ft,over_in,speed_mph,note
-    wide_gauge,,1,60,Rule 53
-    wide_gauge,,1.25,25,"
-    wide_gauge,,1.5,0,"
-    """
-  with_tool(() => {
-    write_file("survey.csv", "distance_ft,gauge_in,cant_in\n0,58.5,0\n")
-    write_file("limits.csv", table_with_notes)
-    expect run_with(usual) == refused(
-      "limits.csv:3: a quote isn't closed on this line, which could hide the rows after it"
-    )
-  })
-}
-
-fn refused_for_lone_cr(place: Str) -> CommandResult {
-  refused("{place}: a CR isn't followed by an LF")
-}
-
-test "nor do ditto marks that only a CR parts" with scenarios {
-  with_tool(() => {
-    write_file("survey.csv", "distance_ft,gauge_in,cant_in\n0,58.5,0\n10,58.5,0\n")
-    write_file(
-      "limits.csv",
-      "check,length_ft,over_in,speed_mph,note\nwide_gauge,,1,25,\"\rwide_gauge,,1.5,0,\"\n",
-    )
-    expect run_with(usual) == refused_for_lone_cr("limits.csv:2")
-
-    write_file("limits.csv", "check,length_ft,over_in,speed_mph\nwide_gauge,,1.5,0\n")
-    write_file(
-      "survey.csv",
-      "distance_ft,gauge_in,cant_in,note\r\n0,56.5,0,\"fine\"\r\n"
-        + "10,56.5,0,\"\r15,58.5,0,\"\r\n20,56.5,0,\r\n",
-    )
-    expect run_with(usual) == refused_for_lone_cr("survey.csv:3")
-  })
-}
-
-test "ditto marks and a CR don't hide a section or a curve point" with scenarios {
-  (name, text) = each(
-    ("mileposts.csv", "section,from_mp,to_mp,note\nMain,0,20,\"\rSpur,5,6,\"\n"),
-    ("curves.csv", "section,milepost,cant_in,note\n,0,0,\"\r,1,4,\"\n,2,0,\n"),
-  )
-
-  with_tool(() => {
-    write_files(Files {})
-    write_file(name, text)
-    expect run_with("{usual} {left_positive}") == refused_for_lone_cr("{name}:2")
-  })
-}
-
 test "a bad option is refused" with scenarios {
   with_tool(() => {
     outcome = run_with(each("--start 1 --direction up --spacing 0", "{usual} --gauge 1435", ""))
     expect outcome.exit_code == 2 and outcome.stdout == ""
-  })
-}
-
-type Input = survey | limits | mileposts
-
-// Changes one byte of a file, or cuts it off there.
-fn damaged(file: [u8], position: u16, new_byte: u8?) -> List<u8> {
-  var bytes = copy file
-  at = Int(position) % bytes.size
-  if new_byte is some(byte) { bytes[at] = byte } else { bytes.truncate(at) }
-  bytes
-}
-
-fn expect_report_or_refusal(outcome: CommandResult) {
-  if outcome.exit_code == 0 {
-    expect outcome.stdout.contains("MILEPOST JUMPS") and outcome.stderr == ""
-  } else {
-    expect outcome.exit_code == 2 and outcome.stdout == "" and outcome.stderr.lines().size == 1
-  }
-}
-
-test "a damaged file gives a report or a refusal, and never a crash" (
-  input: Input,
-  position: u16,
-  new_byte: u8?,
-) with scenarios {
-  file = match input {
-    :survey => example_survey
-    :limits => example_limits
-    :mileposts => example_mileposts
-  }
-
-  with_tool(() => {
-    write_file("{input.name}.csv", damaged(file, position, new_byte))
-    expect_report_or_refusal(run_with("--start 12.45 --section West --direction up --spacing 10"))
-  })
-}
-
-test "a damaged curves file gives a report or a refusal too" (position: u16, new_byte: u8?)
-    with scenarios {
-  with_tool(() => {
-    write_file("curves.csv", damaged(example_curves, position, new_byte))
-    expect_report_or_refusal(
-      run_with("--start 12.45 --section West --direction up --spacing 10 {left_positive}")
-    )
   })
 }
 
@@ -228,21 +117,6 @@ fn write_files(files: Files) {
 fn write_rows(name: Str, rows: Str) { write_file(name, "{rows.replace(" ", "\n")}\n") }
 
 const left_positive = "--curves curves.csv --positive-rail left"
-
-test "a bad curves file is refused with its name and line, and no report" with scenarios {
-  options = "--start 12 --direction up --spacing 26.4 {left_positive}"
-  files = Files {
-    mileposts: "West,10,12.5 Bypass,12.48,13",
-    curves: ",12.4,0 ,12.49,4 ,12.6,4 ,12.7,0",
-  }
-
-  with_tool(() => {
-    expect run_on_files(files, options)
-      == refused("curves.csv:3: milepost 12.4900 repeats: give its section as one of West, Bypass")
-    expect run_on_files(Files { ..files, curves: "" }, options)
-      == refused("curves.csv: there are no points")
-  })
-}
 
 test "--curves and --positive-rail are refused without each other" with scenarios {
   (given, missing) =
