@@ -119,3 +119,43 @@ test "a damaged curves file gives a report or a refusal, and never a crash" (
   files = Files { ..example, curves: damaged(example_curves, position, new_byte) }
   expect_report_or_refusal(run(files, "{example_options} {left_positive}"))
 }
+
+test "a spreadsheet's survey is read, and only LF or CR LF ends one of its lines" with scenarios {
+  files = Files {
+    survey: :text(
+      "\u{feff}Cant_in,note, GAUGE_IN ,distance_ft\r\n0,,56.5,0\r\n"
+        + "0,\"worn, 1\"\" out\",57.75,10\r\n1.5,\"a\u{2028}b\u{c}c\u{85}d\",NA,20\r\n"
+        + "NaN,,57.6,30\r\n0,,56.5,40\r\n"
+    ),
+    limits: :rows("wide_gauge,,1,40 cant,,1.25,25"),
+  }
+
+  expected = """
+    Survey         10.0000 Main to 10.0076 Main, 40 ft, mileposts going up
+    Samples        5, spaced 10 ft
+    Nominal gauge  56.5 in
+    Checked        wide gauge, cant
+    NOT CHECKED    narrow gauge, twist (no limits in the table)
+
+    SPEED LIMITS: 3
+    From          To            Odometer  Length   Speed
+    10.0019 Main  10.0019 Main        10    0 ft  40 mph
+    10.0038 Main  10.0038 Main        20    0 ft  25 mph
+    10.0057 Main  10.0057 Main        30    0 ft  40 mph
+
+    DEFECTS: 3
+    From          To            Odometer  Length  Defect         Worst  Worst at       Speed
+    10.0019 Main  10.0019 Main        10    0 ft  wide gauge  57.75 in  10.0019 Main  40 mph
+    10.0038 Main  10.0038 Main        20    0 ft  cant          1.5 in  10.0038 Main  25 mph
+    10.0057 Main  10.0057 Main        30    0 ft  wide gauge   57.6 in  10.0057 Main  40 mph
+
+    UNMEASURED: 2
+    From          To            Odometer  Length  Not measured
+    10.0019 Main  10.0057 Main        10   20 ft  gauge
+    10.0038 Main  10.0076 Main        20   20 ft  cant, twist
+
+    MILEPOST JUMPS: none
+
+    """
+  expect run(files, usual) == CommandResult { stdout: expected }
+}

@@ -297,3 +297,40 @@ test "--join is refused for a number that --spacing doesn't take" with scenarios
   expect outcome.exit_code == 2 and outcome.stdout == ""
   expect outcome.stderr.lines()[0].contains("--join")
 }
+
+test "only its own sensor's missing data keeps a defect from being joined" with scenarios {
+  files = Files {
+    survey: :rows("0,57.6,1.5 10,56.5, 20,57.8,1.5 30,,0 40,57.6,2"),
+    limits: :rows("wide_gauge,,1,40 wide_gauge,,1.25,10 cant,,1.25,25"),
+  }
+
+  expected = """
+    Survey         10.0000 Main to 10.0076 Main, 40 ft, mileposts going up
+    Samples        5, spaced 10 ft
+    Nominal gauge  56.5 in
+    Joined within  100 ft
+    Checked        wide gauge, cant
+    NOT CHECKED    narrow gauge, twist (no limits in the table)
+
+    SPEED LIMITS: 2
+    From          To            Odometer  Length   Speed
+    10.0000 Main  10.0038 Main         0   20 ft  10 mph
+    10.0038 Main  10.0076 Main        20   20 ft  25 mph
+
+    DEFECTS: 4
+    From          To            Odometer  Length  Defect        Worst  Worst at       Speed
+    10.0000 Main  10.0038 Main         0   20 ft  wide gauge  57.8 in  10.0038 Main  10 mph
+    10.0000 Main  10.0000 Main         0    0 ft  cant         1.5 in  10.0000 Main  25 mph
+    10.0038 Main  10.0076 Main        20   20 ft  cant           2 in  10.0076 Main  25 mph
+    10.0076 Main  10.0076 Main        40    0 ft  wide gauge  57.6 in  10.0076 Main  40 mph
+
+    UNMEASURED: 2
+    From          To            Odometer  Length  Not measured
+    10.0000 Main  10.0038 Main         0   20 ft  cant, twist
+    10.0038 Main  10.0076 Main        20   20 ft  gauge
+
+    MILEPOST JUMPS: none
+
+    """
+  expect run(files, "{usual} --join 100") == CommandResult { stdout: expected }
+}

@@ -93,3 +93,15 @@ test "a table is refused at its first gauge limit of half the nominal gauge or m
     expect outcome.exit_code == 0 and outcome.stderr == ""
   }
 }
+
+test "a table is refused at a row that gives a larger deviation a higher speed" with scenarios {
+  files = Files {
+    survey: :rows("0,56.5,0 10,58,0"),
+    limits: :rows("wide_gauge,,1,25 cant,,1,60 wide_gauge,,1.25,40"),
+  }
+
+  expect run(files, usual) == refused(
+    "limits.csv:4: this conflicts with the row that gives 25 mph for wide gauge over 1 in: each "
+      + "deviation is listed once, and a larger one can't allow a higher speed"
+  )
+}

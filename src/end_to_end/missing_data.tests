@@ -1,7 +1,7 @@
 // What the report says where a sensor gave no data.
 import server/scenarios { CommandResult }
 import ../units { Inches }
-import ./command { Files, run }
+import ./command { Files, run, usual }
 
 // The cant rises evenly from 0 at 100 ft to 3 in at 160 ft.
 fn long_ramp(missing_at: Int?) -> Files {
@@ -121,4 +121,37 @@ test "unchecked twist stops at the ends of the survey" with scenarios {
 
     """
   expect run(files, "--start 10 --direction up --spacing 1") == CommandResult { stdout: expected }
+}
+
+test "a step of more than 1.5 times --spacing is unmeasured, and splits a defect" with scenarios {
+  files = Files {
+    survey: :rows("0,57.6,0 15,57.8,0 30.001,57.6,0 40,56.5,0"),
+    limits: :rows("wide_gauge,,1,40 wide_gauge,,1.25,10"),
+  }
+
+  expected = """
+    Survey         10.0000 Main to 10.0076 Main, 40 ft, mileposts going up
+    Samples        4, spaced 10 ft
+    Nominal gauge  56.5 in
+    Checked        wide gauge
+    NOT CHECKED    narrow gauge, cant, twist (no limits in the table)
+
+    SPEED LIMITS: 2
+    From          To            Odometer  Length   Speed
+    10.0000 Main  10.0028 Main         0   15 ft  10 mph
+    10.0057 Main  10.0057 Main    30.001    0 ft  40 mph
+
+    DEFECTS: 2
+    From          To            Odometer  Length  Defect        Worst  Worst at       Speed
+    10.0000 Main  10.0028 Main         0   15 ft  wide gauge  57.8 in  10.0028 Main  10 mph
+    10.0057 Main  10.0057 Main    30.001    0 ft  wide gauge  57.6 in  10.0057 Main  40 mph
+
+    UNMEASURED: 1
+    From          To            Odometer     Length  Not measured
+    10.0028 Main  10.0057 Main        15  15.001 ft  gauge, cant, twist
+
+    MILEPOST JUMPS: none
+
+    """
+  expect run(files, usual) == CommandResult { stdout: expected }
 }

@@ -46,3 +46,32 @@ test "twisted track is found whichever way the car ran over it" with scenarios {
   expect report.contains("DEFECTS: 1\n") and report.contains("25 ft twist   3 in")
   expect report.contains("SPEED LIMITS: 1\n") and report.contains("ft   STOP\n")
 }
+
+test "a twist between samples is rounded up, so one just over its limit is found" with scenarios {
+  files = Files {
+    survey: :rows("0,56.5,0 3,56.5,0 6,56.5,1 9,56.5,2 12,56.5,2"),
+    limits: :rows("twist,4,1.3333,10"),
+  }
+
+  expected = """
+    Survey         10.0000 Main to 10.0023 Main, 12 ft, mileposts going up
+    Samples        5, spaced 3 ft
+    Nominal gauge  56.5 in
+    Checked        4 ft twist
+    NOT CHECKED    wide gauge, narrow gauge, cant (no limits in the table)
+
+    SPEED LIMITS: 1
+    From          To            Odometer  Length   Speed
+    10.0006 Main  10.0017 Main         3    6 ft  10 mph
+
+    DEFECTS: 1
+    From          To            Odometer  Length  Defect          Worst  Worst at       Speed
+    10.0006 Main  10.0017 Main         3    6 ft  4 ft twist  1.3334 in  10.0013 Main  10 mph
+
+    UNMEASURED: none
+
+    MILEPOST JUMPS: none
+
+    """
+  expect run(files, "--start 10 --direction up --spacing 3") == CommandResult { stdout: expected }
+}
