@@ -1,11 +1,11 @@
 import ./design { Curves, Point, Profile }
+import ./fixtures { survey_of }
 import ./limits { Limit }
-import ./survey
 import ./units { feet_text, inches_text }
 
 // Takes rows of distance,gauge,cant, and limits the speed to 40 over 1 inch, and to 10 over 2.
 fn found(check: Check, rows: Str, curves: Curves? = none) -> Text {
-  track = survey.parse("distance_ft,gauge_in,cant_in\n{rows.replace(" ", "\n")}", 1)
+  track = survey_of(rows)
   rule = Rule { check, limits: [Limit { over: 1, speed: 40 }, Limit { over: 2, speed: 10 }] }
   taken = readings(track, check, Design { gauge: 56, curves })
   find(track, rule, taken).map(defect => summary(defect)).join("; ")

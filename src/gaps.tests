@@ -1,25 +1,13 @@
-import ./survey
-
-// Draws a survey with a character for each foot: # has data, _ has none, and a space has no row.
-fn drawn(picture: Str) -> (Survey, List<Bool>) {
-  var text = "distance_ft,gauge_in,cant_in\n", marks = List<Bool>()
-  for distance, symbol in picture.bytes {
-    if symbol == ' ' { continue }
-    text.add("{distance},,\n")
-    marks.push(symbol == '#')
-  }
-
-  (survey.parse(text, 1), marks)
-}
+import ./fixtures { drawn }
 
 fn runs_in(picture: Str) -> Text {
-  (track, marks) = drawn(picture)
-  runs(track, marks).map(run => "{run.first}-{run.last}").join(" ")
+  track = drawn(picture)
+  runs(track, track.has_cant()).map(run => "{run.first}-{run.last}").join(" ")
 }
 
 fn unmeasured_in(picture: Str) -> Text {
-  (track, marks) = drawn(picture)
-  unmeasured(track, marks)
+  track = drawn(picture)
+  unmeasured(track, track.has_cant())
     .map(span => "{span.from.to_int(:down)}-{span.to.to_int(:down)}")
     .join(" ")
 }

@@ -1,10 +1,7 @@
-import ./limits
-import ./survey
+import ./fixtures { rules_of, survey_of }
 
 fn inspected(rows: Str) -> Findings {
-  rules = limits.parse("check,length_ft,over_in,speed_mph\nwide_gauge,,1,10\ntwist,2,1,40", 56)
-  track = survey.parse("distance_ft,gauge_in,cant_in\n{rows.replace(" ", "\n")}", 1)
-  inspect(track, rules, Design { gauge: 56 }, none)
+  inspect(survey_of(rows), rules_of("wide_gauge,,1,10 twist,2,1,40"), Design { gauge: 56 }, none)
 }
 
 test "defects of different kinds keep their own speeds, and the lowest governs" {

@@ -1,11 +1,11 @@
 import ./design { Design }
+import ./fixtures { survey_of }
 import ./limits { Check, Limit, Rule }
-import ./survey
 import ./units { feet_text, inches_text }
 
 // Takes rows of distance,gauge,cant, and limits the speed to 40 over 1 inch, and to 10 over 2.
 fn joined(check: Check, within: Length, rows: Str) -> Text {
-  track = survey.parse("distance_ft,gauge_in,cant_in\n{rows.replace(" ", "\n")}", 1)
+  track = survey_of(rows)
   rule = Rule { check, limits: [Limit { over: 1, speed: 40 }, Limit { over: 2, speed: 10 }] }
   taken = defects.readings(track, check, Design { gauge: 56 })
   parts = defects.find(track, rule, taken)

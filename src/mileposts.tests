@@ -1,13 +1,7 @@
-fn with_header(rows: Str) -> Line { parse("section,from_mp,to_mp\n{rows}") }
+import ./fixtures { refusal, rerouted }
 
-// The line and message with which these rows are refused.
-fn refusal(rows: Str) -> Text {
-  _ = with_header(rows) catch e { return "{e.line else 0}: {e.message}" }
-  "accepted"
-}
-
-// Mileposts 10.5 to 11 repeat, and 11.5 to 20 are skipped.
-fn rerouted() -> Line { with_header("West,10,11\nBypass,10.5,11.5\nEast,20,21") }
+// These rows have line breaks between them, since a name may have spaces.
+fn line_of(rows: Str) -> Line { parse("section,from_mp,to_mp\n{rows}") }
 
 test "a repeated milepost is told apart by its section" {
   expect rerouted().place_at(3960, :up).text() == "10.7500 West"
@@ -23,7 +17,7 @@ test "a place right at a jump is on the section that the car is entering" {
 test "both ends of the line have a place" {
   direction = each(Direction.all)
   expect rerouted().place_at(0, direction).text() == "10.0000 West"
-  expect rerouted().place_at(15840, direction).text() == "21.0000 East"
+  expect rerouted().place_at(21120, direction).text() == "22.0000 Yard"
 }
 
 test "a milepost is rounded to the nearest, and stays on its section" {
@@ -33,23 +27,23 @@ test "a milepost is rounded to the nearest, and stays on its section" {
 }
 
 test "sections need names that a crew can tell apart" {
-  expect refusal("Main,0,1\n{each("Main", " MAIN ")},0.5,2").contains("must be a new name")
-  expect refusal("{each("", "a\tb")},0,1").ends_with("must be a name that can be printed")
+  expect refusal(line_of, "Main,0,1\n{each("Main", " MAIN ")},0.5,2").contains("must be a new name")
+  expect refusal(line_of, "{each("", "a\tb")},0,1").ends_with("must be a name that can be printed")
 }
 
 test "names that differ only in their spaces or in invisible characters are one name" {
   twin = each("Old  Main", "Old\u{a0}Main", "Old Main\u{200b}", "\u{feff}Old Ma\u{ad}in")
-  expect refusal("Old Main,0,1\n{twin},0.5,2").contains("must be a new name")
+  expect refusal(line_of, "Old Main,0,1\n{twin},0.5,2").contains("must be a new name")
 }
 
 test "a name has to show, and names that look different are accepted" {
-  expect refusal("\u{200b},0,1").ends_with("must be a name that can be printed")
-  expect refusal("Old Main,0,1\nOldMain,0.5,2\nOld Main 2,1,3\nOld Maín,2,4") == "accepted"
+  expect refusal(line_of, "\u{200b},0,1").ends_with("must be a name that can be printed")
+  expect refusal(line_of, "Old Main,0,1\nOldMain,0.5,2\nOld Main 2,1,3\nOld Maín,2,4") == "accepted"
 }
 
 test "a bad milepost is refused" {
-  expect refusal("Main,1,1") == `2: to_mp is "1", but must be more than from_mp`
-  expect refusal("Main,0,1e6") == `2: to_mp is "1e6", but must be within 100,000 of 0`
+  expect refusal(line_of, "Main,1,1") == `2: to_mp is "1", but must be more than from_mp`
+  expect refusal(line_of, "Main,0,1e6") == `2: to_mp is "1e6", but must be within 100,000 of 0`
 }
 
-expect refusal("") == "0: there are no sections"
+expect refusal(line_of, "") == "0: there are no sections"

@@ -1,14 +1,13 @@
-// Mileposts 10.5 to 11 repeat, 11.5 to 20 are skipped, and there is no jump at 21.
-const rerouted = "section,from_mp,to_mp\nWest,10,11\nBypass,10.5,11.5\nEast,20,21\nYard,21,22"
+import ./fixtures { rerouted }
 
 // The car's odometer reads 100 at the first sample.
 fn route(milepost: Milepost, section: Text?, direction: Direction, length: Feet) -> Route {
   start = Spot { milepost, section }
-  Route(mileposts.parse(rerouted), start, direction, Span { from: 100, to: 100 + length })
+  Route(rerouted(), start, direction, Span { from: 100, to: 100 + length })
 }
 
-fn refusal(milepost: Milepost, section: Text?, direction: Direction, length: Feet) -> Text {
-  _ = route(milepost, section, direction, length) catch Misfit(misfit) { return misfit.message }
+fn misfit(milepost: Milepost, section: Text?, direction: Direction, length: Feet) -> Text {
+  _ = route(milepost, section, direction, length) catch Misfit(e) { return e.message }
   "accepted"
 }
 
@@ -36,7 +35,7 @@ test "a car can travel down the line" {
 }
 
 test "a repeat needn't be of the section just before" {
-  line = mileposts.parse("section,from_mp,to_mp\nA,0,10\nB,20,20.05\nC,9.9,15")
+  line = mileposts.parse(fixtures.mileposts_csv("A,0,10 B,20,20.05 C,9.9,15"))
   run = Route(line, Spot { milepost: 9, section: none }, :up, Span { from: 0, to: 10560 })
   expect run.jumps().map(jump => jump.repeats) == [false, true]
 }
@@ -46,7 +45,7 @@ test "jumps outside the survey are left out" {
 }
 
 test "a start at a repeated milepost needs its section" {
-  expect refusal(10.75, none, :up, 1)
+  expect misfit(10.75, none, :up, 1)
     == "milepost 10.7500 repeats: give --section as one of West, Bypass"
   expect route(10.75, "bypass", :up, 1).place(100).text() == "10.7500 Bypass"
   expect route(21, none, :up, 1).place(100).text() == "21.0000 Yard"
@@ -66,15 +65,15 @@ test "a section can be named as it looks in the report" {
 }
 
 test "a start that isn't on the line is refused" {
-  expect refusal(15, none, :up, 1) == "milepost 15.0000 is not on the line"
-  expect refusal(10.25, "East", :up, 1) == "milepost 10.2500 is not on East"
-  expect refusal(10.25, "North", :up, 1) == `the line has no section named "North"`
+  expect misfit(15, none, :up, 1) == "milepost 15.0000 is not on the line"
+  expect misfit(10.25, "East", :up, 1) == "milepost 10.2500 is not on East"
+  expect misfit(10.25, "North", :up, 1) == `the line has no section named "North"`
 }
 
 test "a survey may reach an end of the line, but not pass it" {
   direction = each(Direction.all)
   milepost: Milepost = if direction is :up { 21.9 } else { 10.1 }
-  expect refusal(milepost, none, direction, 528) == "accepted"
-  expect refusal(milepost, none, direction, 528.001)
+  expect misfit(milepost, none, direction, 528) == "accepted"
+  expect misfit(milepost, none, direction, 528.001)
     .starts_with("the survey is 528.001 ft long, but the line ends 528 ft {direction.name} from")
 }

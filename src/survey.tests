@@ -1,10 +1,4 @@
-fn with_header(rows: Str) -> Survey { parse("distance_ft,gauge_in,cant_in\n{rows}", 1) }
-
-// The line and message with which these rows are refused.
-fn refusal(rows: Str) -> Text {
-  _ = with_header(rows) catch e { return "{e.line else 0}: {e.message}" }
-  "accepted"
-}
+import ./fixtures { refusal, survey_of }
 
 test "columns are found by name, however a spreadsheet saved them" {
   survey =
@@ -26,7 +20,7 @@ test "any samples are read back just as they were written" (first: Sample, other
   var samples = ([first] + others).sorted_by(sample => sample.distance.units)
   samples.dedup_by(sample => sample.distance)
   rows = samples.map(sample => "{sample.distance},{cell(sample.gauge)},{cell(sample.cant)}")
-  expect with_header(rows.join("\n")).samples == samples
+  expect survey_of(rows.join(" ")).samples == samples
 }
 
 fn cell(reading: Inches?) -> Text {
@@ -35,34 +29,37 @@ fn cell(reading: Inches?) -> Text {
 
 test "each sensor can be without data on its own" {
   no_data = each("", " ", "NA", "nan", "NaN")
-  expect with_header("0,{no_data},0\n1,57,{no_data}").samples
+  expect parse("distance_ft,gauge_in,cant_in\n0,{no_data},0\n1,57,{no_data}", 1).samples
     == [Sample { distance: 0, gauge: none, cant: 0 }, Sample { distance: 1, gauge: 57, cant: none }]
 }
 
 test "distance has to increase" {
-  expect refusal("5,56,0\n5,56,0") == `3: distance_ft is "5", but must be more than the 5 before it`
-  expect refusal("5,56,0\n4,56,0") == `3: distance_ft is "4", but must be more than the 5 before it`
+  expect refusal(survey_of, "5,56,0 5,56,0")
+    == `3: distance_ft is "5", but must be more than the 5 before it`
+  expect refusal(survey_of, "5,56,0 4,56,0")
+    == `3: distance_ft is "4", but must be more than the 5 before it`
 }
 
 test "a damaged reading is refused, and not taken for missing data" {
-  expect refusal("0,5x,0")
+  expect refusal(survey_of, "0,5x,0")
     == `2: gauge_in is "5x", but must be a number with at most 4 decimal places`
-  expect refusal("0,56,1.00001")
+  expect refusal(survey_of, "0,56,1.00001")
     == `2: cant_in is "1.00001", but must be a number with at most 4 decimal places`
-  expect refusal(",56,0")
+  expect refusal(survey_of, ",56,0")
     == `2: distance_ft is "", but must be a number with at most 3 decimal places`
-  expect refusal("0,56,0\n1,56").starts_with("3: ")
+  expect refusal(survey_of, "0,56,0 1,56").starts_with("3: ")
 }
 
 test "a number that no track could give is refused" {
-  expect refusal("0,1435,0")
+  expect refusal(survey_of, "0,1435,0")
     == `2: gauge_in is "1435", but must be above 0 and at most 100, or empty for no data`
-  expect refusal("0,56,-9999")
+  expect refusal(survey_of, "0,56,-9999")
     == `2: cant_in is "-9999", but must be from -100 to 100, or empty for no data`
-  expect refusal("1e10,56,0") == `2: distance_ft is "1e10", but must be within a billion feet of 0`
+  expect refusal(survey_of, "1e10,56,0")
+    == `2: distance_ft is "1e10", but must be within a billion feet of 0`
 }
 
-expect refusal("") == "0: there are no samples"
+expect refusal(survey_of, "") == "0: there are no samples"
 
 expect parse("distance_ft,gauge_in\n0,56", 1) fails Problem {
   message: "the header has no column named cant_in",
@@ -70,13 +67,13 @@ expect parse("distance_ft,gauge_in\n0,56", 1) fails Problem {
 }
 
 test "a sample may be half a spacing late before rows count as missing" {
-  survey = with_header("0,56,0\n1.5,56,0\n3.001,56,0")
+  survey = survey_of("0,56,0 1.5,56,0 3.001,56,0")
   expect not survey.skips_before(1) and survey.skips_before(2)
 }
 
 test "a spacing is too large if it would hide a dropped row" {
-  expect with_header("0,56,0\n0.75,56,0\n1.5,56,0\n9,56,0").is_denser_than_spacing()
-  expect not with_header("0,56,0\n0.751,56,0\n1.502,56,0").is_denser_than_spacing()
-  expect not with_header("0,56,0\n0.1,56,0\n1,56,0").is_denser_than_spacing()
-  expect not with_header("0,56,0").is_denser_than_spacing()
+  expect survey_of("0,56,0 0.75,56,0 1.5,56,0 9,56,0").is_denser_than_spacing()
+  expect not survey_of("0,56,0 0.751,56,0 1.502,56,0").is_denser_than_spacing()
+  expect not survey_of("0,56,0 0.1,56,0 1,56,0").is_denser_than_spacing()
+  expect not survey_of("0,56,0").is_denser_than_spacing()
 }

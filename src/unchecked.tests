@@ -1,19 +1,9 @@
-import ./limits
-import ./survey
+import ./fixtures { drawn, rules_of }
 import ./units { feet_text }
 
-// Draws a survey with a character for each foot: # has cant, _ has none, and a space has no row.
 fn found_in(picture: Str, lengths: [Length]) -> Text {
-  var samples = "distance_ft,gauge_in,cant_in\n"
-  for distance, symbol in picture.bytes {
-    if symbol != ' ' {
-      samples.add("{distance},,{if symbol == '#' { "0" } else { "" }}\n")
-    }
-  }
-
-  rows = lengths.map(length => "twist,{length},1,0\n").join("")
-  rules = limits.parse("check,length_ft,over_in,speed_mph\ncant,,1,0\n{rows}", 56)
-  find(survey.parse(samples, 1), rules)
+  twists = lengths.map(length => " twist,{length},1,0").join("")
+  find(drawn(picture), rules_of("cant,,1,0{twists}"))
     .map(row => "{feet_text(row.length)}: {feet_text(row.span.from)}-{feet_text(row.span.to)}")
     .join(", ")
 }

@@ -32,7 +32,7 @@ pub fn run(files: Files, options: Str) -> CommandResult {
 
 fn write(name: Str, contents: Contents, with_header: fn(Str) -> Text) {
   match contents {
-    :rows(rows) => write_file(name, with_header(rows))
+    :rows(rows) => write_file(name, "{with_header(rows)}\n")
     :text(text) => write_file(name, text)
     :bytes(bytes) => write_file(name, bytes)
     :missing => {}
