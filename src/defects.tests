@@ -1,19 +1,8 @@
 import ./design { Curves, Point, Profile }
-import ./fixtures { survey_of }
-import ./limits { Limit }
-import ./units { feet_text, inches_text }
+import ./fixtures { defects_in, summary, survey_of }
 
-// Takes rows of distance,gauge,cant, and limits the speed to 40 over 1 inch, and to 10 over 2.
 fn found(check: Check, rows: Str, curves: Curves? = none) -> Text {
-  track = survey_of(rows)
-  rule = Rule { check, limits: [Limit { over: 1, speed: 40 }, Limit { over: 2, speed: 10 }] }
-  taken = readings(track, check, Design { gauge: 56, curves })
-  find(track, rule, taken).map(defect => summary(defect)).join("; ")
-}
-
-fn summary(defect: Defect) -> Text {
-  span = "{feet_text(defect.span.from)}-{feet_text(defect.span.to)}"
-  "{span}, {inches_text(defect.worst.value)} at {feet_text(defect.worst.at)}, {defect.speed} mph"
+  summary(defects_in(survey_of(rows), check, curves))
 }
 
 test "consecutive over-limit samples are one defect, rated by its worst reading" {

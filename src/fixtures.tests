@@ -1,8 +1,11 @@
 // The helpers that test files share. model.tests has its own, and mustn't use these.
+import ./defects { Defect }
+import ./design { Curves, Design }
+import ./limits { Check, Limit, Rule }
 import ./mileposts { Line }
-import ./limits { Rule }
 import ./sheet { Problem }
 import ./survey { Survey }
+import ./units { feet_text, inches_text }
 
 // Each of these gives a file's text, with no line break at its end. It takes the rows below the
 // header, with spaces between them.
@@ -39,4 +42,17 @@ pub fn rerouted() -> Line {
 pub fn refusal<T: Owned>(parse: fn(Str) -> T fails Problem, rows: Str) -> Text {
   _ = parse(rows) catch e { return "{e.line else 0}: {e.message}" }
   "accepted"
+}
+
+// The nominal gauge is 56, and the speed is limited to 40 over 1 inch, and to 10 over 2.
+pub fn defects_in(track: Survey, check: Check, curves: Curves? = none) -> List<Defect> {
+  rule = Rule { check, limits: [Limit { over: 1, speed: 40 }, Limit { over: 2, speed: 10 }] }
+  defects.find(track, rule, defects.readings(track, check, Design { gauge: 56, curves }))
+}
+
+pub fn summary(found: [Defect]) -> Text { found.map(defect => defect_text(defect)).join("; ") }
+
+fn defect_text(defect: Defect) -> Text {
+  span = "{feet_text(defect.span.from)}-{feet_text(defect.span.to)}"
+  "{span}, {inches_text(defect.worst.value)} at {feet_text(defect.worst.at)}, {defect.speed} mph"
 }

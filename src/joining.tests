@@ -1,22 +1,9 @@
-import ./design { Design }
-import ./fixtures { survey_of }
-import ./limits { Check, Limit, Rule }
-import ./units { feet_text, inches_text }
+import ./fixtures { defects_in, summary, survey_of }
+import ./limits { Check }
 
-// Takes rows of distance,gauge,cant, and limits the speed to 40 over 1 inch, and to 10 over 2.
 fn joined(check: Check, within: Length, rows: Str) -> Text {
   track = survey_of(rows)
-  rule = Rule { check, limits: [Limit { over: 1, speed: 40 }, Limit { over: 2, speed: 10 }] }
-  taken = defects.readings(track, check, Design { gauge: 56 })
-  parts = defects.find(track, rule, taken)
-  join(parts, track, defects.has_data(track, check), within)
-    .map(defect => summary(defect))
-    .join("; ")
-}
-
-fn summary(defect: Defect) -> Text {
-  span = "{feet_text(defect.span.from)}-{feet_text(defect.span.to)}"
-  "{span}, {inches_text(defect.worst.value)} at {feet_text(defect.worst.at)}, {defect.speed} mph"
+  summary(join(defects_in(track, check), track, defects.has_data(track, check), within))
 }
 
 test "two defects are joined if they are no further apart than the length" {
