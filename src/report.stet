@@ -1,5 +1,6 @@
 // Lays out the report that the inspector reads. Mileposts only label what was found by distance.
 import unicode { Align }
+import ./caveats { Warning }
 import ./defects { Defect }
 import ./design { Design }
 import ./inspection { Findings, Missing, Unmeasured }
@@ -49,53 +50,16 @@ fn heading(survey: Survey, rules: [Rule], design: Design, join: Length?, route: 
 
   if join is some(within) { rows.push(["Joined within", "{feet_text(within)} ft"]) }
   rows.push(["Checked", rules.map(rule => rule.check.title()).join(", ")])
-  skipped = not_checked(rules, design)
+  skipped = caveats.checks_without_limits(rules, design)
   if not skipped.is_empty() {
     rows.push(["NOT CHECKED", "{skipped.join(", ")} (no limits in the table)"])
   }
 
-  for warning in warnings(survey, rules, design) { rows.push(["WARNING", warning_text(warning)]) }
+  for warning in caveats.warnings(survey, rules, design) {
+    rows.push(["WARNING", warning_text(warning)])
+  }
 
   unicode.format_table(rows, [])
-}
-
-// A reason that the track may be worse than the report says.
-type Warning = dense_samples | short_twist(Length) | cut_off | curves_missed
-
-fn warnings(survey: Survey, rules: [Rule], design: Design) -> List<Warning> {
-  claim every rule in rules {
-    if rule.check is :twist(length) {
-      result.has(:short_twist(length)) == (length < survey.spacing)
-    }
-  }
-
-  claim result.has(:cut_off) == not survey.ends_in_line_break
-
-  // Curves are warned of unless some sample has a point on each side of it.
-  claim result.has(:curves_missed)
-    == (design.curves is some(met) and every sample in survey.samples {
-      (every point in met.profile.points { point.at <= sample.distance })
-        or every point in met.profile.points { sample.distance <= point.at }
-    })
-
-  // What the warning says of the cant is true.
-  claim if result.has(:curves_missed) {
-    every sample in survey.samples { design.cant_at(sample.distance) == 0 }
-  }
-
-  var found = List<Warning>()
-  if survey.is_denser_than_spacing() { found.push(:dense_samples) }
-  for rule in rules {
-    if rule.check is :twist(length) and length < survey.spacing { found.push(:short_twist(length)) }
-  }
-
-  if not survey.ends_in_line_break { found.push(:cut_off) }
-  if design.curves is some(curves)
-      and not survey.samples.any(sample => curves.profile.surrounds(sample.distance)) {
-    found.push(:curves_missed)
-  }
-
-  found
 }
 
 fn warning_text(warning: Warning) -> Text {
@@ -105,17 +69,8 @@ fn warning_text(warning: Warning) -> Text {
       + "so it may be worse than the samples show"
     :cut_off => "the survey doesn't end in a line break, so it may have been cut off"
     :curves_missed =>
-      "no sample lies between the first and last curve points, " + "so cant is measured from level"
+      "no sample lies between the first and last curve points, so cant is measured from level"
   }
-}
-
-fn not_checked(rules: [Rule], design: Design) -> List<Text> {
-  var plain: List<Check> = [:wide_gauge, :narrow_gauge, :cant]
-  if design.curves is not none { plain.push(:total_cant) }
-  var titles =
-    plain.filter(check => not rules.any(rule => rule.check == check)).map(check => check.title())
-  if not rules.any(rule => rule.check is :twist(_)) { titles.push("twist") }
-  titles
 }
 
 fn speed_limits(limited: [Zone], route: Route) -> Text {
