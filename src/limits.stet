@@ -10,9 +10,11 @@ pub fn Check.title(self) -> Text {
     :narrow_gauge => "narrow gauge"
     :cant => "cant"
     :total_cant => "total cant"
-    :twist(length) => "{feet_text(length)} ft twist"
+    :twist(length) => twist_title(length)
   }
 }
+
+pub fn twist_title(length: Length) -> Text { "{feet_text(length)} ft twist" }
 
 // A deviation of more than `over` limits trains to `speed`.
 pub data Limit { over: Inches, speed: Mph }

@@ -4,7 +4,7 @@ import ./caveats { Warning }
 import ./defects { Defect }
 import ./design { Design }
 import ./inspection { Findings, Missing, Unmeasured }
-import ./limits { Check, Rule }
+import ./limits { Rule, twist_title }
 import ./route { Route }
 import ./survey { Survey }
 import ./unchecked { Unchecked }
@@ -65,7 +65,7 @@ fn heading(survey: Survey, rules: [Rule], design: Design, join: Length?, route: 
 fn warning_text(warning: Warning) -> Text {
   match warning {
     :dense_samples => "most samples are closer than --spacing, so missing rows may go unnoticed"
-    :short_twist(length) => "{Check.twist(length).title()} is shorter than --spacing, "
+    :short_twist(length) => "{twist_title(length)} is shorter than --spacing, "
       + "so it may be worse than the samples show"
     :cut_off => "the survey doesn't end in a line break, so it may have been cut off"
     :curves_missed =>
@@ -113,14 +113,12 @@ fn missing_text(missing: Missing) -> Text {
   match missing {
     :gauge => "gauge"
     :cant => "cant, twist"
-    :twist(length) => Check.twist(length).title()
+    :twist(length) => twist_title(length)
   }
 }
 
 fn unchecked_list(stretches: [Unchecked], route: Route) -> Text {
-  rows = stretches.map(
-    stretch => span_cells(stretch.span, route) + [Check.twist(stretch.length).title()]
-  )
+  rows = stretches.map(stretch => span_cells(stretch.span, route) + [twist_title(stretch.length)])
   span_table("TWIST NOT FULLY CHECKED", [("Check", :left)], rows)
 }
 
