@@ -1,42 +1,42 @@
-// Where a sensor's data is unbroken, and where it is missing. Each function takes a list that has
-// an item for each of the survey's samples.
+// Where a sensor's data is unbroken, and where it is missing. `has_data` says which of the survey's
+// samples have data. The caller chooses what counts as that, such as only an over-limit reading.
 import ./survey { Survey }
 import ./units { Span }
 
 // Consecutive samples, by their positions in the survey. It includes both of its ends.
 pub data Run { first: Size, last: Size } where first <= last
 
-// Whether this sample and the one before it are both marked, with no rows missing between them.
-pub spec fn is_linked(survey: Survey, marks: [Bool], at: Int) -> Bool {
-  1 <= at < marks.size
+// Whether this sample and the one before it both have data, with no rows missing between them.
+pub spec fn is_linked(survey: Survey, has_data: [Bool], at: Int) -> Bool {
+  1 <= at < has_data.size
     and at < survey.samples.size
-    and marks[at - 1]
-    and marks[at]
+    and has_data[at - 1]
+    and has_data[at]
     and not survey.skips_before(at)
 }
 
-// Whether these samples are all marked, with no rows missing among them.
-pub spec fn is_unbroken(survey: Survey, marks: [Bool], run: Run) -> Bool {
-  run.last < marks.size
-    and marks[run.first]
-    and every at in run.first + 1..run.last + 1 { is_linked(survey, marks, at) }
+// Whether these samples all have data, with no rows missing among them.
+pub spec fn is_unbroken(survey: Survey, has_data: [Bool], run: Run) -> Bool {
+  run.last < has_data.size
+    and has_data[run.first]
+    and every at in run.first + 1..run.last + 1 { is_linked(survey, has_data, at) }
 }
 
 // Whether the run is unbroken, and couldn't be longer.
-pub spec fn is_whole(survey: Survey, marks: [Bool], run: Run) -> Bool {
-  is_unbroken(survey, marks, run)
-    and not is_linked(survey, marks, run.first)
-    and not is_linked(survey, marks, run.last + 1)
+pub spec fn is_whole(survey: Survey, has_data: [Bool], run: Run) -> Bool {
+  is_unbroken(survey, has_data, run)
+    and not is_linked(survey, has_data, run.first)
+    and not is_linked(survey, has_data, run.last + 1)
 }
 
-// Groups the marked samples into unbroken runs.
-pub fn runs(survey: Survey, marks: [Bool]) -> List<Run> {
-  require marks.size == survey.samples.size
-  claim every run in result { is_whole(survey, marks, run) }
+// Groups the samples that have data into unbroken runs.
+pub fn runs(survey: Survey, has_data: [Bool]) -> List<Run> {
+  require has_data.size == survey.samples.size
+  claim every run in result { is_whole(survey, has_data, run) }
 
-  // Each marked sample is in one run, and only one.
-  claim every at, is_marked in marks {
-    if is_marked {
+  // Each sample that has data is in one run, and only one.
+  claim every at in 0..has_data.size {
+    if has_data[at] {
       any run in result { run.first <= at <= run.last }
     }
   }
@@ -44,14 +44,14 @@ pub fn runs(survey: Survey, marks: [Bool]) -> List<Run> {
   claim every k in 1..result.size { result[k - 1].last < result[k].first }
 
   var found = List<Run>(), next = 0
-  while next < marks.size {
+  while next < has_data.size {
     // Each turn starts where no run carries on, so the run that it finds can't reach further back.
-    invariant 0 <= next <= marks.size and not is_linked(survey, marks, next)
+    invariant 0 <= next <= has_data.size and not is_linked(survey, has_data, next)
 
     first = next
     next += 1
-    if not marks[first] { continue }
-    while next < marks.size and marks[next] and not survey.skips_before(next) { next += 1 }
+    if not has_data[first] { continue }
+    while next < has_data.size and has_data[next] and not survey.skips_before(next) { next += 1 }
 
     found.push(Run { first, last: next - 1 })
   }
@@ -59,17 +59,11 @@ pub fn runs(survey: Survey, marks: [Bool]) -> List<Run> {
   found
 }
 
-// Whether the span includes these two samples, and so all the track between them.
-pub spec fn includes(span: Span, survey: Survey, first: Int, last: Int) -> Bool {
+// Whether the span covers these two samples, and so all the track between them.
+pub spec fn covers_samples(span: Span, survey: Survey, first: Int, last: Int) -> Bool {
   0 <= first <= last < survey.samples.size
     and span.from <= survey.samples[first].distance
     and survey.samples[last].distance <= span.to
-}
-
-pub spec fn has_no_data(span: Span, survey: Survey, has_data: [Bool]) -> Bool {
-  every at in 1..has_data.size {
-    not (includes(span, survey, at - 1, at) and is_linked(survey, has_data, at))
-  }
 }
 
 // Whether the span starts and ends right at these two samples.
@@ -79,20 +73,16 @@ pub spec fn reaches(span: Span, survey: Survey, first: Int, last: Int) -> Bool {
     and span.to == survey.samples[last].distance
 }
 
-// Whether data is missing from `first` to `last`, with no reading between them, and each of them is
-// a reading or an end of the survey.
-pub spec fn is_hole(survey: Survey, has_data: [Bool], first: Int, last: Int) -> Bool {
-  0 <= first <= last < has_data.size
-    and (first == 0 or has_data[first])
-    and (last == has_data.size - 1 or has_data[last])
-    and (every at in first + 1..last { not has_data[at] })
-    and if first == last { not has_data[first] } else { not is_linked(survey, has_data, last) }
-}
-
+// Whether data is missing all along the span, with no reading inside it, and each of its ends is a
+// reading or an end of the survey.
 pub spec fn is_gap(span: Span, survey: Survey, has_data: [Bool]) -> Bool {
   any first in 0..has_data.size {
     any last in 0..has_data.size {
-      reaches(span, survey, first, last) and is_hole(survey, has_data, first, last)
+      reaches(span, survey, first, last)
+        and (first == 0 or has_data[first])
+        and (last == has_data.size - 1 or has_data[last])
+        and (every at in first + 1..last { not has_data[at] })
+        and if first == last { not has_data[first] } else { not is_linked(survey, has_data, last) }
     }
   }
 }
@@ -101,9 +91,10 @@ pub spec fn is_gap(span: Span, survey: Survey, has_data: [Bool]) -> Bool {
 // missing.
 pub spec fn lists_every_gap(spans: [Span], survey: Survey, has_data: [Bool]) -> Bool {
   has_data.size == survey.samples.size
-    and (has_data[0] or any span in spans { includes(span, survey, 0, 0) })
+    and (has_data[0] or any span in spans { covers_samples(span, survey, 0, 0) })
     and every at in 1..has_data.size {
-      is_linked(survey, has_data, at) or any span in spans { includes(span, survey, at - 1, at) }
+      is_linked(survey, has_data, at)
+        or any span in spans { covers_samples(span, survey, at - 1, at) }
     }
 }
 
@@ -120,7 +111,6 @@ pub fn unmeasured(survey: Survey, has_data: [Bool]) -> List<Span> {
   claim lists_every_gap(result, survey, has_data)
 
   // No other track is listed.
-  claim every span in result { has_no_data(span, survey, has_data) }
   claim every span in result { is_gap(span, survey, has_data) }
   claim are_in_order(result)
 
@@ -128,7 +118,8 @@ pub fn unmeasured(survey: Survey, has_data: [Bool]) -> List<Span> {
   var spans = List<Span>(), next = 0
   while next < samples.size {
     invariant every at in 1..next {
-      is_linked(survey, has_data, at) or any span in spans { includes(span, survey, at - 1, at) }
+      is_linked(survey, has_data, at)
+        or any span in spans { covers_samples(span, survey, at - 1, at) }
     }
 
     invariant next == 0 or next == samples.size or has_data[next - 1]
