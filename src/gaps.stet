@@ -29,6 +29,15 @@ pub spec fn is_whole(survey: Survey, has_data: [Bool], run: Run) -> Bool {
     and not is_linked(survey, has_data, run.last + 1)
 }
 
+// Whether the step to this sample from the one before it is broken: either lacks data, or rows are
+// missing between them. The first sample has no step, and so follows a break too. Claims say this
+// with `is_linked`, which is kept separate so that one slip can't change both.
+pub fn follows_break(survey: Survey, has_data: [Bool], at: Int) -> Bool {
+  claim result == not is_linked(survey, has_data, at)
+
+  at == 0 or not has_data[at - 1] or not has_data[at] or survey.skips_before(at)
+}
+
 // Groups the samples that have data into unbroken runs.
 pub fn runs(survey: Survey, has_data: [Bool]) -> List<Run> {
   require has_data.size == survey.samples.size
@@ -51,7 +60,7 @@ pub fn runs(survey: Survey, has_data: [Bool]) -> List<Run> {
     first = next
     next += 1
     if not has_data[first] { continue }
-    while next < has_data.size and has_data[next] and not survey.skips_before(next) { next += 1 }
+    while next < has_data.size and not follows_break(survey, has_data, next) { next += 1 }
 
     found.push(Run { first, last: next - 1 })
   }
@@ -124,7 +133,7 @@ pub fn unmeasured(survey: Survey, has_data: [Bool]) -> List<Span> {
 
     invariant next == 0 or next == samples.size or has_data[next - 1]
 
-    if not has_data[next] or (next > 0 and survey.skips_before(next)) {
+    if not has_data[next] or (next > 0 and follows_break(survey, has_data, next)) {
       first = max(next - 1, 0)
       while next < samples.size - 1 and not has_data[next] { next += 1 }
 

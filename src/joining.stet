@@ -140,7 +140,7 @@ fn can_join(
 
   if later.span.from - earlier.span.to > within { return false }
   for at in earlier.run.last + 1..later.run.first + 1 {
-    if not has_data[at] or survey.skips_before(at) { return false }
+    if gaps.follows_break(survey, has_data, at) { return false }
   }
 
   true

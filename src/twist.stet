@@ -119,6 +119,7 @@ pub fn readings(survey: Survey, length: Length) -> List<Twist?> {
   }
 
   samples = survey.samples
+  has_cant = survey.has_cant()
 
   // `back` is the last sample that is a whole length behind, or else the first since a break.
   var twists = List<Twist?>(), back = 0
@@ -128,10 +129,10 @@ pub fn readings(survey: Survey, length: Length) -> List<Twist?> {
     // This is why no length reaches across missing data.
     invariant back >= at - 1 or has_cant_throughout(survey, back, at - 1)
     invariant at == 0
-      or follows_break(survey, back)
+      or gaps.follows_break(survey, has_cant, back)
       or samples[at - 1].distance - samples[back].distance >= length
 
-    if follows_break(survey, at) { back = at }
+    if gaps.follows_break(survey, has_cant, at) { back = at }
     start = sample.distance - length
     oldest = back
     while back < at and samples[back + 1].distance <= start { back += 1 }
@@ -202,13 +203,6 @@ fn worst_at(survey: Survey, at: Size, length: Length, behind: Run) -> Twist {
   }
 
   worst
-}
-
-fn follows_break(survey: Survey, at: Int) -> Bool {
-  at == 0
-    or survey.samples[at - 1].cant is none
-    or survey.samples[at].cant is none
-    or survey.skips_before(at)
 }
 
 // How much the cant changes between a sample and a place. The cant there is on the straight line
