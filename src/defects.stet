@@ -16,10 +16,10 @@ pub data Reading { from: Distance, at: Distance, value: Inches, deviation: Inche
 pub data Defect { check: Check, run: Run, span: Span, worst: Reading, speed: Mph }
 
 // Which samples this check's sensor read.
-pub fn has_data(survey: Survey, check: Check) -> List<Bool> {
+pub fn has_data(survey: Survey, check: Check) -> [Bool] {
   match check {
-    :wide_gauge | :narrow_gauge => survey.has_gauge()
-    :cant | :total_cant | :twist(_) => survey.has_cant()
+    :wide_gauge | :narrow_gauge => survey.has_gauge
+    :cant | :total_cant | :twist(_) => survey.has_cant
   }
 }
 
@@ -300,13 +300,13 @@ pub proof fn lies_on_measured_track(defect: Defect, survey: Survey, rule: Rule, 
 
   // Each check's run is unbroken in its own sensor's data.
   match rule.check {
-    :wide_gauge | :narrow_gauge => { prove gaps.is_unbroken(survey, survey.has_gauge(), run) }
-    :cant | :total_cant => { prove gaps.is_unbroken(survey, survey.has_cant(), run) }
+    :wide_gauge | :narrow_gauge => { prove gaps.is_unbroken(survey, survey.has_gauge, run) }
+    :cant | :total_cant => { prove gaps.is_unbroken(survey, survey.has_cant, run) }
     :twist(length) => {
-      prove gaps.is_unbroken(survey, survey.has_cant(), run)
+      prove gaps.is_unbroken(survey, survey.has_cant, run)
       prove every first in 0..run.first {
         if twist.has_cant_throughout(survey, first, run.first) {
-          gaps.is_unbroken(survey, survey.has_cant(), Run { first, last: run.last })
+          gaps.is_unbroken(survey, survey.has_cant, Run { first, last: run.last })
         }
       }
     }

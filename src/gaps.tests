@@ -2,12 +2,12 @@ import ./fixtures { drawn }
 
 fn runs_in(picture: Str) -> Text {
   track = drawn(picture)
-  runs(track, track.has_cant()).map(run => "{run.first}-{run.last}").join(" ")
+  runs(track, track.has_cant).map(run => "{run.first}-{run.last}").join(" ")
 }
 
 fn unmeasured_in(picture: Str) -> Text {
   track = drawn(picture)
-  unmeasured(track, track.has_cant())
+  unmeasured(track, track.has_cant)
     .map(span => "{span.from.to_int(:down)}-{span.to.to_int(:down)}")
     .join(" ")
 }

@@ -207,8 +207,8 @@ fn unmeasured(survey: Survey, rules: [Rule]) -> List<Unmeasured> {
   claim lists_all_missing(result, survey, rules)
   claim every stretch in result { stretch.is_true_of(survey) }
 
-  without_gauge = gaps.unmeasured(survey, survey.has_gauge())
-  without_cant = gaps.unmeasured(survey, survey.has_cant())
+  without_gauge = gaps.unmeasured(survey, survey.has_gauge)
+  without_cant = gaps.unmeasured(survey, survey.has_cant)
   var all = labeled(without_gauge, :gauge) + labeled(without_cant, :cant)
   for done, rule in rules {
     // The short runs of each twist so far are listed. The sort below only reorders them.

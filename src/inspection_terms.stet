@@ -206,8 +206,8 @@ pub spec fn spans_without(missing: Missing, stretches: [Unmeasured]) -> [Span] {
 
 // Whether each sensor's gaps are listed under its own name, and so is cant that gives no twist.
 pub spec fn lists_all_missing(stretches: [Unmeasured], survey: Survey, rules: [Rule]) -> Bool {
-  gaps.lists_every_gap(spans_without(:gauge, stretches), survey, survey.has_gauge())
-    and gaps.lists_every_gap(spans_without(:cant, stretches), survey, survey.has_cant())
+  gaps.lists_every_gap(spans_without(:gauge, stretches), survey, survey.has_gauge)
+    and gaps.lists_every_gap(spans_without(:cant, stretches), survey, survey.has_cant)
     and every rule in rules {
       if rule.check is :twist(length) {
         twist.lists_every_short_run(spans_without(:twist(length), stretches), survey, length)
@@ -218,9 +218,9 @@ pub spec fn lists_all_missing(stretches: [Unmeasured], survey: Survey, rules: [R
 // Whether the stretch really lacks what it says, from one end to the other.
 pub spec fn Unmeasured.is_true_of(self, survey: Survey) -> Bool {
   match @missing {
-    :gauge => gaps.is_gap(@span, survey, survey.has_gauge())
-    :cant => gaps.is_gap(@span, survey, survey.has_cant())
-    :twist(length) => twist.is_too_short(@span, survey, survey.has_cant(), length)
+    :gauge => gaps.is_gap(@span, survey, survey.has_gauge)
+    :cant => gaps.is_gap(@span, survey, survey.has_cant)
+    :twist(length) => twist.is_too_short(@span, survey, survey.has_cant, length)
   }
 }
 

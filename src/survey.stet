@@ -7,6 +7,8 @@ pub data Sample { distance: Distance, gauge: Gauge?, cant: Cant? }
 
 pub type Survey {
   pub readonly samples: List<Sample>,
+  pub readonly has_gauge: List<Bool>,     // which samples the gauge sensor read
+  pub readonly has_cant: List<Bool>,      // and which the cant sensor did
   pub readonly spacing: Length,           // how far apart the car is set to take its samples
   pub readonly ends_in_line_break: Bool,  // if the file doesn't, its last row may not be whole
 }
@@ -14,27 +16,16 @@ pub type Survey {
   claim every later in 0..@samples.size {
     every earlier in 0..later { @samples[earlier].distance < @samples[later].distance }
   }
+  claim @has_gauge.size == @samples.size
+  claim @has_cant.size == @samples.size
+  claim every at, sample in @samples { @has_gauge[at] == (sample.gauge is not none) }
+  claim every at, sample in @samples { @has_cant[at] == (sample.cant is not none) }
 
 pub fn Survey.start(self) -> Distance { @samples[0].distance }
 pub fn Survey.end(self) -> Distance { @samples[@samples.size - 1].distance }
 
 pub spec fn Survey.includes(self, span: Span) -> Bool {
   @start() <= span.from and span.to <= @end()
-}
-
-// Which samples each sensor read.
-pub fn Survey.has_gauge(self) -> List<Bool> {
-  claim result.size == @samples.size
-  claim every at, sample in @samples { result[at] == (sample.gauge is not none) }
-
-  @samples.map(sample => sample.gauge is not none)
-}
-
-pub fn Survey.has_cant(self) -> List<Bool> {
-  claim result.size == @samples.size
-  claim every at, sample in @samples { result[at] == (sample.cant is not none) }
-
-  @samples.map(sample => sample.cant is not none)
 }
 
 // Whether rows are missing between this sample and the one before it.
@@ -77,7 +68,9 @@ pub fn parse(text: Str, spacing: Length) -> Survey {
   }
 
   if samples.is_empty() { fail Problem { message: "there are no samples" } }
-  Survey { samples, spacing, ends_in_line_break: text.ends_with("\n") }
+  has_gauge = samples.map(sample => sample.gauge is not none)
+  has_cant = samples.map(sample => sample.cant is not none)
+  Survey { samples, has_gauge, has_cant, spacing, ends_in_line_break: text.ends_with("\n") }
 }
 
 fn distance_in(row: Sheet) -> Distance {

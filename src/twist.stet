@@ -119,7 +119,6 @@ pub fn readings(survey: Survey, length: Length) -> List<Twist?> {
   }
 
   samples = survey.samples
-  has_cant = survey.has_cant()
 
   // `back` is the last sample that is a whole length behind, or else the first since a break.
   var twists = List<Twist?>(), back = 0
@@ -129,10 +128,10 @@ pub fn readings(survey: Survey, length: Length) -> List<Twist?> {
     // This is why no length reaches across missing data.
     invariant back >= at - 1 or has_cant_throughout(survey, back, at - 1)
     invariant at == 0
-      or gaps.follows_break(survey, has_cant, back)
+      or gaps.follows_break(survey, survey.has_cant, back)
       or samples[at - 1].distance - samples[back].distance >= length
 
-    if gaps.follows_break(survey, has_cant, at) { back = at }
+    if gaps.follows_break(survey, survey.has_cant, at) { back = at }
     start = sample.distance - length
     oldest = back
     while back < at and samples[back + 1].distance <= start { back += 1 }
@@ -252,10 +251,10 @@ pub spec fn lists_every_short_run(spans: [Span], survey: Survey, length: Feet) -
 // The stretches that have cant, but are too short to compute any twist on.
 pub fn too_short(survey: Survey, length: Length) -> List<Span> {
   claim lists_every_short_run(result, survey, length)
-  claim every span in result { is_too_short(span, survey, survey.has_cant(), length) }
+  claim every span in result { is_too_short(span, survey, survey.has_cant, length) }
 
   samples = survey.samples
-  runs = gaps.runs(survey, survey.has_cant())
+  runs = gaps.runs(survey, survey.has_cant)
   prove every run in runs { has_cant_throughout(survey, run.first, run.last) }
   runs
     .map(run => Span { from: samples[run.first].distance, to: samples[run.last].distance })

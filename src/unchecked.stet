@@ -67,10 +67,10 @@ pub fn find(survey: Survey, rules: [Rule]) -> List<Unchecked> {
 
   // No other track is listed.
   claim every row in result {
-    survey.includes(row.span) and row.is_near(gaps.unmeasured(survey, survey.has_cant()))
+    survey.includes(row.span) and row.is_near(gaps.unmeasured(survey, survey.has_cant))
   }
 
-  without_cant = gaps.unmeasured(survey, survey.has_cant())
+  without_cant = gaps.unmeasured(survey, survey.has_cant)
   var found = List<Unchecked>()
   for done, rule in rules {
     // Each twist so far has all of its rows. The sort below only reorders them.
@@ -128,7 +128,7 @@ proof fn no_twist_is_left_out(
   length: Length,
   survey: Survey,
 ) {
-  require gaps.lists_every_gap(without_cant, survey, survey.has_cant())
+  require gaps.lists_every_gap(without_cant, survey, survey.has_cant)
   require takes_in_each(found, without_cant, length, survey)
   claim lists_each_twist(found, survey, length)
 }

@@ -30,14 +30,10 @@ proof fn stays_clear(defect: Defect, stretch: Unmeasured, survey: Survey) {
   claim defect.span.is_clear_of(stretch.span)
 
   match stretch.missing {
-    :gauge => gaps.measured_is_clear_of_gap(defect.span, stretch.span, survey, survey.has_gauge())
-    :cant => gaps.measured_is_clear_of_gap(defect.span, stretch.span, survey, survey.has_cant())
+    :gauge => gaps.measured_is_clear_of_gap(defect.span, stretch.span, survey, survey.has_gauge)
+    :cant => gaps.measured_is_clear_of_gap(defect.span, stretch.span, survey, survey.has_cant)
     :twist(length) => twist.measured_is_clear_of_short_run(
-      defect.span,
-      stretch.span,
-      survey,
-      survey.has_cant(),
-      length,
+      defect.span, stretch.span, survey, survey.has_cant, length,
     )
   }
 }
@@ -193,8 +189,8 @@ proof fn no_length_is_worse(
 }
 
 proof fn nothing_missing_is_left_out(all: [Unmeasured], survey: Survey, rules: [Rule]) {
-  require has_all(all, gaps.unmeasured(survey, survey.has_gauge()), :gauge)
-  require has_all(all, gaps.unmeasured(survey, survey.has_cant()), :cant)
+  require has_all(all, gaps.unmeasured(survey, survey.has_gauge), :gauge)
+  require has_all(all, gaps.unmeasured(survey, survey.has_cant), :cant)
   require every rule in rules {
     if rule.check is :twist(length) {
       has_all(all, twist.too_short(survey, length), :twist(length))
@@ -203,13 +199,13 @@ proof fn nothing_missing_is_left_out(all: [Unmeasured], survey: Survey, rules: [
 
   claim lists_all_missing(all, survey, rules)
 
-  without_gauge = gaps.unmeasured(survey, survey.has_gauge())
-  without_cant = gaps.unmeasured(survey, survey.has_cant())
-  prove gaps.lists_every_gap(spans_without(:gauge, all), survey, survey.has_gauge()) by {
+  without_gauge = gaps.unmeasured(survey, survey.has_gauge)
+  without_cant = gaps.unmeasured(survey, survey.has_cant)
+  prove gaps.lists_every_gap(spans_without(:gauge, all), survey, survey.has_gauge) by {
     keeps_spans(all, without_gauge, :gauge)
   }
 
-  prove gaps.lists_every_gap(spans_without(:cant, all), survey, survey.has_cant()) by {
+  prove gaps.lists_every_gap(spans_without(:cant, all), survey, survey.has_cant) by {
     keeps_spans(all, without_cant, :cant)
   }
 
