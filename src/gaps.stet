@@ -115,7 +115,7 @@ pub spec fn are_in_order(spans: [Span]) -> Bool {
 
 // The stretches with no data. Each reaches from the last reading before it to the first one after
 // it, or to an end of the survey.
-pub fn unmeasured(survey: Survey, has_data: [Bool]) -> List<Span> {
+pub fn find(survey: Survey, has_data: [Bool]) -> List<Span> {
   require has_data.size == survey.samples.size
   claim lists_every_gap(result, survey, has_data)
 

@@ -7,7 +7,7 @@ fn runs_in(picture: Str) -> Text {
 
 fn unmeasured_in(picture: Str) -> Text {
   track = drawn(picture)
-  unmeasured(track, track.has_cant)
+  find(track, track.has_cant)
     .map(span => "{span.from.to_int(:down)}-{span.to.to_int(:down)}")
     .join(" ")
 }

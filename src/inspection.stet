@@ -8,21 +8,22 @@ import ./joining
 import ./limits { Check, Rule }
 import ./survey { Sample, Survey }
 import ./twist
-import ./unchecked { Unchecked }
+import ./partly_checked { PartlyCheckedTwist }
 import ./units { Feet, Inches, Length, Span }
 import ./zones { Zone }
 
 // Twist is missing wherever cant is. It is only named where cant was measured too briefly.
 pub type Missing = gauge | cant | twist(Length)
 
-pub data Unmeasured { span: Span, missing: Missing }
+// Track along which there is no reading of one kind. The report lists it as UNMEASURED.
+pub data UnmeasuredTrack { span: Span, missing: Missing }
 
 // Each list is in the order of travel.
 pub data Findings {
   defects: List<Defect>,
   zones: List<Zone>,
-  unmeasured: List<Unmeasured>,
-  unchecked: List<Unchecked>,
+  unmeasured: List<UnmeasuredTrack>,
+  partly_checked: List<PartlyCheckedTwist>,
 }
 
 // With `join`, a check's defects that are no further apart than that become one.
@@ -65,10 +66,12 @@ pub fn inspect(survey: Survey, rules: [Rule], design: Design, join: Length?) -> 
   // Where missing cant kept a twist from being computed, all of its length is listed. Neither
   // the design nor joining has any say in that list.
   claim every rule in rules {
-    if rule.check is :twist(length) { unchecked.lists_each_twist(result.unchecked, survey, length) }
+    if rule.check is :twist(length) {
+      partly_checked.lists_each_twist(result.partly_checked, survey, length)
+    }
   }
 
-  claim result.unchecked == unchecked.find(survey, rules)
+  claim result.partly_checked == partly_checked.find(survey, rules)
 
   // The report can give each of these a milepost, and a crew finds the worst reading in its defect.
   claim every defect in result.defects {
@@ -93,7 +96,7 @@ pub fn inspect(survey: Survey, rules: [Rule], design: Design, join: Length?) -> 
     defects: found,
     zones: limited,
     unmeasured: stretches,
-    unchecked: unchecked.find(survey, rules),
+    partly_checked: partly_checked.find(survey, rules),
   }
 }
 
@@ -203,12 +206,12 @@ fn as_zones(found: [Defect]) -> List<Zone> {
   found.map(defect => Zone { span: defect.span, speed: defect.speed })
 }
 
-fn unmeasured(survey: Survey, rules: [Rule]) -> List<Unmeasured> {
+fn unmeasured(survey: Survey, rules: [Rule]) -> List<UnmeasuredTrack> {
   claim lists_all_missing(result, survey, rules)
   claim every stretch in result { stretch.is_true_of(survey) }
 
-  without_gauge = gaps.unmeasured(survey, survey.has_gauge)
-  without_cant = gaps.unmeasured(survey, survey.has_cant)
+  without_gauge = gaps.find(survey, survey.has_gauge)
+  without_cant = gaps.find(survey, survey.has_cant)
   var all = labeled(without_gauge, :gauge) + labeled(without_cant, :cant)
   for done, rule in rules {
     // The short runs of each twist so far are listed. The sort below only reorders them.
@@ -231,8 +234,8 @@ fn unmeasured(survey: Survey, rules: [Rule]) -> List<Unmeasured> {
   all
 }
 
-fn labeled(spans: [Span], missing: Missing) -> List<Unmeasured> {
+fn labeled(spans: [Span], missing: Missing) -> List<UnmeasuredTrack> {
   claim has_all(result, spans, missing)
 
-  spans.map(span => Unmeasured { span, missing })
+  spans.map(span => UnmeasuredTrack { span, missing })
 }

@@ -15,8 +15,8 @@ test "defects of different kinds keep their own speeds, and the lowest governs" 
 
 test "each sensor's gaps are listed, and so is cant that is too short for twist" {
   expect inspected("0,56,0 1,56,0 2,56, 3,56,0 4,,0 5,56,0").unmeasured == [
-    Unmeasured { span: Span { from: 0, to: 1 }, missing: :twist(2) },
-    Unmeasured { span: Span { from: 1, to: 3 }, missing: :cant },
-    Unmeasured { span: Span { from: 3, to: 5 }, missing: :gauge },
+    UnmeasuredTrack { span: Span { from: 0, to: 1 }, missing: :twist(2) },
+    UnmeasuredTrack { span: Span { from: 1, to: 3 }, missing: :cant },
+    UnmeasuredTrack { span: Span { from: 3, to: 5 }, missing: :gauge },
   ]
 }

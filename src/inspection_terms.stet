@@ -200,12 +200,12 @@ spec fn is_held_along(limited: [Zone], from: Feet, to: Feet, speed: Int) -> Bool
   }
 }
 
-pub spec fn spans_without(missing: Missing, stretches: [Unmeasured]) -> [Span] {
+pub spec fn spans_without(missing: Missing, stretches: [UnmeasuredTrack]) -> [Span] {
   stretches.filter(stretch => stretch.missing == missing).map(stretch => stretch.span)
 }
 
 // Whether each sensor's gaps are listed under its own name, and so is cant that gives no twist.
-pub spec fn lists_all_missing(stretches: [Unmeasured], survey: Survey, rules: [Rule]) -> Bool {
+pub spec fn lists_all_missing(stretches: [UnmeasuredTrack], survey: Survey, rules: [Rule]) -> Bool {
   gaps.lists_every_gap(spans_without(:gauge, stretches), survey, survey.has_gauge)
     and gaps.lists_every_gap(spans_without(:cant, stretches), survey, survey.has_cant)
     and every rule in rules {
@@ -216,7 +216,7 @@ pub spec fn lists_all_missing(stretches: [Unmeasured], survey: Survey, rules: [R
 }
 
 // Whether the stretch really lacks what it says, from one end to the other.
-pub spec fn Unmeasured.is_true_of(self, survey: Survey) -> Bool {
+pub spec fn UnmeasuredTrack.is_true_of(self, survey: Survey) -> Bool {
   match @missing {
     :gauge => gaps.is_gap(@span, survey, survey.has_gauge)
     :cant => gaps.is_gap(@span, survey, survey.has_cant)

@@ -3,11 +3,11 @@ import unicode { Align }
 import ./caveats { Warning }
 import ./defects { Defect }
 import ./design { Design }
-import ./inspection { Findings, Missing, Unmeasured }
+import ./inspection { Findings, Missing, UnmeasuredTrack }
 import ./limits { Rule, twist_title }
 import ./route { Route }
 import ./survey { Survey }
-import ./unchecked { Unchecked }
+import ./partly_checked { PartlyCheckedTwist }
 import ./units { Length, Mph, Span, feet_text, inches_text }
 import ./zones { Zone }
 
@@ -29,7 +29,10 @@ pub fn write(
     unmeasured_list(found.unmeasured, route),
   ]
 
-  if not found.unchecked.is_empty() { parts.push(unchecked_list(found.unchecked, route)) }
+  if not found.partly_checked.is_empty() {
+    parts.push(partly_checked_list(found.partly_checked, route))
+  }
+
   parts.push(jump_list(route))
   parts.join("\n")
 }
@@ -100,7 +103,7 @@ fn design_text(defect: Defect, design: Design) -> Text {
 }
 
 // A stretch where both sensors were out gets one row.
-fn unmeasured_list(stretches: [Unmeasured], route: Route) -> Text {
+fn unmeasured_list(stretches: [UnmeasuredTrack], route: Route) -> Text {
   rows = stretches.chunks_by(stretch => stretch.span).map(same => {
     span_cells(same[0].span, route)
       + [same.map(stretch => missing_text(stretch.missing)).join(", ")]
@@ -117,7 +120,7 @@ fn missing_text(missing: Missing) -> Text {
   }
 }
 
-fn unchecked_list(stretches: [Unchecked], route: Route) -> Text {
+fn partly_checked_list(stretches: [PartlyCheckedTwist], route: Route) -> Text {
   rows = stretches.map(stretch => span_cells(stretch.span, route) + [twist_title(stretch.length)])
   span_table("TWIST NOT FULLY CHECKED", [("Check", :left)], rows)
 }

@@ -1,7 +1,11 @@
 // The lemmas behind the claims of `inspect`.
 part of inspection
 
-proof fn defects_are_on_measured_track(found: [Defect], stretches: [Unmeasured], survey: Survey) {
+proof fn defects_are_on_measured_track(
+  found: [Defect],
+  stretches: [UnmeasuredTrack],
+  survey: Survey,
+) {
   require every defect in found { defect.is_on_measured_track(survey) }
   require every stretch in stretches { stretch.is_true_of(survey) }
   claim every defect in found {
@@ -24,7 +28,7 @@ proof fn defects_are_on_measured_track(found: [Defect], stretches: [Unmeasured],
   }
 }
 
-proof fn stays_clear(defect: Defect, stretch: Unmeasured, survey: Survey) {
+proof fn stays_clear(defect: Defect, stretch: UnmeasuredTrack, survey: Survey) {
   require defect.is_on_measured_track(survey)
   require stretch.is_true_of(survey) and stretch.missing.affects(defect.check)
   claim defect.span.is_clear_of(stretch.span)
@@ -188,9 +192,9 @@ proof fn no_length_is_worse(
   }
 }
 
-proof fn nothing_missing_is_left_out(all: [Unmeasured], survey: Survey, rules: [Rule]) {
-  require has_all(all, gaps.unmeasured(survey, survey.has_gauge), :gauge)
-  require has_all(all, gaps.unmeasured(survey, survey.has_cant), :cant)
+proof fn nothing_missing_is_left_out(all: [UnmeasuredTrack], survey: Survey, rules: [Rule]) {
+  require has_all(all, gaps.find(survey, survey.has_gauge), :gauge)
+  require has_all(all, gaps.find(survey, survey.has_cant), :cant)
   require every rule in rules {
     if rule.check is :twist(length) {
       has_all(all, twist.too_short(survey, length), :twist(length))
@@ -199,8 +203,8 @@ proof fn nothing_missing_is_left_out(all: [Unmeasured], survey: Survey, rules: [
 
   claim lists_all_missing(all, survey, rules)
 
-  without_gauge = gaps.unmeasured(survey, survey.has_gauge)
-  without_cant = gaps.unmeasured(survey, survey.has_cant)
+  without_gauge = gaps.find(survey, survey.has_gauge)
+  without_cant = gaps.find(survey, survey.has_cant)
   prove gaps.lists_every_gap(spans_without(:gauge, all), survey, survey.has_gauge) by {
     keeps_spans(all, without_gauge, :gauge)
   }
@@ -216,13 +220,13 @@ proof fn nothing_missing_is_left_out(all: [Unmeasured], survey: Survey, rules: [
   }
 }
 
-spec fn has_all(stretches: [Unmeasured], spans: [Span], missing: Missing) -> Bool {
+spec fn has_all(stretches: [UnmeasuredTrack], spans: [Span], missing: Missing) -> Bool {
   every span in spans {
     any stretch in stretches { stretch.span == span and stretch.missing == missing }
   }
 }
 
-proof fn keeps_spans(stretches: [Unmeasured], spans: [Span], missing: Missing) {
+proof fn keeps_spans(stretches: [UnmeasuredTrack], spans: [Span], missing: Missing) {
   require has_all(stretches, spans, missing)
   claim every span in spans { spans_without(missing, stretches).has(span) }
 }

@@ -5,8 +5,9 @@ import ./limits { Rule }
 import ./survey { Survey }
 import ./units { Feet, Length, Span }
 
-// Track on which some twists of this length weren't computed.
-pub data Unchecked { span: Span, length: Length }
+// Track on which some twists of this length weren't computed, since they reach across missing cant.
+// The report lists it as TWIST NOT FULLY CHECKED.
+pub data PartlyCheckedTwist { span: Span, length: Length }
 
 // Whether the track from `from` to `to` meets a step that has rows missing, or no cant at one end.
 pub spec fn lacks_cant(survey: Survey, from: Feet, to: Feet) -> Bool {
@@ -19,7 +20,7 @@ pub spec fn lacks_cant(survey: Survey, from: Feet, to: Feet) -> Bool {
 }
 
 // Whether each twist of this length that is within the survey, and lacks cant, is within one row.
-pub spec fn lists_each_twist(found: [Unchecked], survey: Survey, length: Length) -> Bool {
+pub spec fn lists_each_twist(found: [PartlyCheckedTwist], survey: Survey, length: Length) -> Bool {
   every from: Feet {
     every to: Feet {
       if survey.start() <= from
@@ -35,7 +36,7 @@ pub spec fn lists_each_twist(found: [Unchecked], survey: Survey, length: Length)
 }
 
 // Whether all of the row is within its length of one of the gaps.
-spec fn Unchecked.is_near(self, without_cant: [Span]) -> Bool {
+spec fn PartlyCheckedTwist.is_near(self, without_cant: [Span]) -> Bool {
   every place: Feet {
     if @span.covers(place) {
       any gap in without_cant { gap.from - @length <= place <= gap.to + @length }
@@ -45,7 +46,7 @@ spec fn Unchecked.is_near(self, without_cant: [Span]) -> Bool {
 
 // Whether each gap is in a row, with the length on each side of it as far as the survey goes.
 spec fn takes_in_each(
-  found: [Unchecked],
+  found: [PartlyCheckedTwist],
   without_cant: [Span],
   length: Length,
   survey: Survey,
@@ -60,18 +61,18 @@ spec fn takes_in_each(
 }
 
 // They are in order of their start, and then of the rules.
-pub fn find(survey: Survey, rules: [Rule]) -> List<Unchecked> {
+pub fn find(survey: Survey, rules: [Rule]) -> List<PartlyCheckedTwist> {
   claim every rule in rules {
     if rule.check is :twist(length) { lists_each_twist(result, survey, length) }
   }
 
   // No other track is listed.
   claim every row in result {
-    survey.includes(row.span) and row.is_near(gaps.unmeasured(survey, survey.has_cant))
+    survey.includes(row.span) and row.is_near(gaps.find(survey, survey.has_cant))
   }
 
-  without_cant = gaps.unmeasured(survey, survey.has_cant)
-  var found = List<Unchecked>()
+  without_cant = gaps.find(survey, survey.has_cant)
+  var found = List<PartlyCheckedTwist>()
   for done, rule in rules {
     // Each twist so far has all of its rows. The sort below only reorders them.
     invariant every earlier in rules[..done] {
@@ -92,7 +93,7 @@ pub fn find(survey: Survey, rules: [Rule]) -> List<Unchecked> {
 }
 
 // Extends each gap by the length at both ends, and makes one of those that then meet.
-fn around(without_cant: [Span], length: Length, survey: Survey) -> List<Unchecked> {
+fn around(without_cant: [Span], length: Length, survey: Survey) -> List<PartlyCheckedTwist> {
   proved require gaps.are_in_order(without_cant)
   proved require every gap in without_cant { survey.includes(gap) }
   claim takes_in_each(result, without_cant, length, survey)
@@ -100,7 +101,7 @@ fn around(without_cant: [Span], length: Length, survey: Survey) -> List<Unchecke
     row.length == length and survey.includes(row.span) and row.is_near(without_cant)
   }
 
-  var found = List<Unchecked>()
+  var found = List<PartlyCheckedTwist>()
   for done, gap in without_cant {
     // The gaps are in order, so no row starts or ends later than this gap's will.
     invariant every row in found {
@@ -115,7 +116,10 @@ fn around(without_cant: [Span], length: Length, survey: Survey) -> List<Unchecke
       _ = found.pop()
     }
 
-    found.push(Unchecked { span: Span { from, to: min(gap.to + length, survey.end()) }, length })
+    found.push(PartlyCheckedTwist {
+      span: Span { from, to: min(gap.to + length, survey.end()) },
+      length,
+    })
   }
 
   found
@@ -123,7 +127,7 @@ fn around(without_cant: [Span], length: Length, survey: Survey) -> List<Unchecke
 
 // A twist that lacks cant meets a gap, and so reaches no further from it than its own length.
 proof fn no_twist_is_left_out(
-  found: [Unchecked],
+  found: [PartlyCheckedTwist],
   without_cant: [Span],
   length: Length,
   survey: Survey,
