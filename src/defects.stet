@@ -3,104 +3,14 @@
 import ./design { Design }
 import ./gaps { Run }
 import ./limits { Check, Rule }
-import ./survey { Sample, Survey }
-import ./twist { Twist }
-import ./units { Distance, Inches, Mph, Span }
-
-// A reading, and how far it is from perfect track in the way that its check looks at. It stands for
-// the track from `from` to its sample, which has no length unless it is a twist.
-pub data Reading { from: Distance, at: Distance, value: Inches, deviation: Inches }
+import ./measuring { Reading }
+import ./survey { Survey }
+import ./twist
+import ./units { Mph, Span }
 
 // `run` is the over-limit samples, and `span` is the track that they were measured over. In a
 // joined defect, both also have what lies between its parts.
 pub data Defect { check: Check, run: Run, span: Span, worst: Reading, speed: Mph }
-
-// Which samples this check's sensor read.
-pub fn has_data(survey: Survey, check: Check) -> [Bool] {
-  match check {
-    :wide_gauge | :narrow_gauge => survey.has_gauge
-    :cant | :total_cant | :twist(_) => survey.has_cant
-  }
-}
-
-// Whether there is data for this check at a sample.
-pub spec fn is_measured_at(survey: Survey, at: Int, check: Check) -> Bool {
-  0 <= at < survey.samples.size and match check {
-    :wide_gauge | :narrow_gauge => survey.samples[at].gauge is not none
-    :cant | :total_cant => survey.samples[at].cant is not none
-    :twist(length) => twist.is_measured_before(survey, at, length)
-  }
-}
-
-// Whether this is what the car measured at a sample, with its deviation as README.md defines it.
-pub spec fn Reading.is_taken_at(
-  self,
-  survey: Survey,
-  at: Int,
-  check: Check,
-  design: Design,
-) -> Bool {
-  sample = survey.samples.get(at) else return false
-  is_here = @from == sample.distance and @at == sample.distance
-  match check {
-    :wide_gauge => is_here and sample.gauge == @value and design.gauge + @deviation == @value
-    :narrow_gauge => is_here and sample.gauge == @value and design.gauge - @deviation == @value
-    :cant => is_here
-      and sample.cant == @value
-      and @deviation == max(@value - design.cant_at(@at), design.cant_at(@at) - @value)
-    :total_cant => is_here and sample.cant == @value and @deviation == max(@value, -@value)
-    :twist(length) => @deviation == @value
-      and Twist { size: @value, end: @at, from: @from }.is_at(survey, at, length)
-  }
-}
-
-// Whether each reading lies at or behind its sample, and starts no sooner than those before it.
-pub spec fn are_in_order(readings: [Reading?], survey: Survey) -> Bool {
-  readings.size == survey.samples.size and every at, reading in readings {
-    if reading is some(later) {
-      later.from <= later.at <= survey.samples[at].distance and every before in 0..at {
-        if readings[before] is some(earlier) { earlier.from <= later.from }
-      }
-    }
-  }
-}
-
-// What a check reads at each sample, or none where it has no data.
-pub fn readings(survey: Survey, check: Check, design: Design) -> List<Reading?> {
-  claim result.size == survey.samples.size
-  claim are_in_order(result, survey)
-
-  // No reading is lost, made up or changed.
-  claim every at, reading in result { (reading is not none) == is_measured_at(survey, at, check) }
-  claim every at, reading in result {
-    if reading is some(taken) { taken.is_taken_at(survey, at, check, design) }
-  }
-
-  samples = survey.samples
-  match check {
-    :wide_gauge => samples.map(
-      sample => sample.gauge.map(gauge => taken_at(sample, gauge, gauge - design.gauge))
-    )
-    :narrow_gauge => samples.map(
-      sample => sample.gauge.map(gauge => taken_at(sample, gauge, design.gauge - gauge))
-    )
-    :cant => samples.map(sample => sample.cant.map(cant => {
-      taken_at(sample, cant, (cant - design.cant_at(sample.distance)).abs())
-    }))
-    :total_cant =>
-      samples.map(sample => sample.cant.map(cant => taken_at(sample, cant, cant.abs())))
-    :twist(length) =>
-      twist.readings(survey, length).map(found => found.map(worst => of_twist(worst)))
-  }
-}
-
-fn taken_at(sample: Sample, value: Inches, deviation: Inches) -> Reading {
-  Reading { from: sample.distance, at: sample.distance, value, deviation }
-}
-
-fn of_twist(worst: Twist) -> Reading {
-  Reading { from: worst.from, at: worst.end, value: worst.size, deviation: worst.size }
-}
 
 // The top speed that one reading allows, or none if it is missing or within the limits.
 pub fn speed_at(rule: Rule, reading: Reading?) -> Mph? { rule.speed_for((try reading).deviation) }
@@ -201,7 +111,7 @@ pub spec fn Defect.is_on_data(self, survey: Survey, has_data: [Bool]) -> Bool {
   @run.last < survey.samples.size
     and @span.from <= survey.samples[@run.first].distance
     and @span.to == survey.samples[@run.last].distance
-    and @span.covers(@worst.at)
+    and @span.covers(@worst.distance)
     and any first in 0..@run.first + 1 {
       survey.samples[first].distance <= @span.from
         and gaps.is_unbroken(survey, has_data, Run { first, last: @run.last })
@@ -210,8 +120,8 @@ pub spec fn Defect.is_on_data(self, survey: Survey, has_data: [Bool]) -> Bool {
 
 // Whether its own sensor read all of it, and it is long enough to hold any twist that it is of.
 pub spec fn Defect.is_on_measured_track(self, survey: Survey) -> Bool {
-  has_data(survey, @check) returns _
-    and @is_on_data(survey, has_data(survey, @check))
+  measuring.has_data(survey, @check) returns _
+    and @is_on_data(survey, measuring.has_data(survey, @check))
     and if @check is :twist(length) { @span.to - @span.from >= length }
 }
 
@@ -227,7 +137,7 @@ pub spec fn Defect.takes_in(self, part: Defect) -> Bool {
 
 pub fn find(survey: Survey, rule: Rule, readings: [Reading?]) -> List<Defect> {
   require readings.size == survey.samples.size
-  proved require are_in_order(readings, survey)
+  proved require measuring.are_in_order(readings, survey)
 
   // A defect is a whole run of over-limit samples, with no missing data in it.
   claim result.map(defect => defect.run) == gaps.runs(survey, over_limit(rule, readings))
@@ -251,7 +161,7 @@ proof fn one_for_each_run(
   rule: Rule,
   readings: [Reading?],
 ) {
-  require are_in_order(readings, survey) and found.size == runs.size
+  require measuring.are_in_order(readings, survey) and found.size == runs.size
   require every k in 1..runs.size { runs[k - 1].last < runs[k].first }
   require every at, reading in readings {
     if speed_at(rule, reading) is not none {
@@ -291,12 +201,12 @@ fn describe(run: Run, survey: Survey, rule: Rule, readings: [Reading?]) -> Defec
 
 // Its sensor gave data for all the track that a defect covers, with any length of twist behind it.
 pub proof fn lies_on_measured_track(defect: Defect, survey: Survey, rule: Rule, design: Design) {
-  require is_defect_of(defect, survey, rule, readings(survey, rule.check, design))
-  claim defect.is_on_data(survey, has_data(survey, rule.check))
+  require is_defect_of(defect, survey, rule, measuring.readings(survey, rule.check, design))
+  claim defect.is_on_data(survey, measuring.has_data(survey, rule.check))
   claim defect.is_on_measured_track(survey)
 
   run = defect.run
-  prove every at in run.first..run.last + 1 { is_measured_at(survey, at, rule.check) }
+  prove every at in run.first..run.last + 1 { measuring.is_measured_at(survey, at, rule.check) }
 
   // Each check's run is unbroken in its own sensor's data.
   match rule.check {

@@ -2,6 +2,7 @@
 import ./defects { Defect }
 import ./design { Curves, Design }
 import ./limits { Check, Limit, Rule }
+import ./measuring
 import ./mileposts { Line }
 import ./sheet { Problem }
 import ./survey { Survey }
@@ -47,12 +48,12 @@ pub fn refusal<T: Owned>(parse: fn(Str) -> T fails Problem, rows: Str) -> Text {
 // The nominal gauge is 56, and the speed is limited to 40 over 1 inch, and to 10 over 2.
 pub fn defects_in(track: Survey, check: Check, curves: Curves? = none) -> List<Defect> {
   rule = Rule { check, limits: [Limit { over: 1, speed: 40 }, Limit { over: 2, speed: 10 }] }
-  defects.find(track, rule, defects.readings(track, check, Design { gauge: 56, curves }))
+  defects.find(track, rule, measuring.readings(track, check, Design { gauge: 56, curves }))
 }
 
 pub fn summary(found: [Defect]) -> Text { found.map(defect => defect_text(defect)).join("; ") }
 
 fn defect_text(defect: Defect) -> Text {
   span = "{feet_text(defect.span.from)}-{feet_text(defect.span.to)}"
-  "{span}, {inches_text(defect.worst.value)} at {feet_text(defect.worst.at)}, {defect.speed} mph"
+  "{span}, {inches_text(defect.worst.value)} at {feet_text(defect.worst.distance)}, {defect.speed} mph"
 }

@@ -6,9 +6,10 @@ import ./design { Design }
 import ./gaps
 import ./joining
 import ./limits { Check, Rule }
+import ./measuring
+import ./partly_checked { PartlyCheckedTwist }
 import ./survey { Sample, Survey }
 import ./twist
-import ./partly_checked { PartlyCheckedTwist }
 import ./units { Feet, Inches, Length, Span }
 import ./zones { Zone }
 
@@ -45,7 +46,7 @@ pub fn inspect(survey: Survey, rules: [Rule], design: Design, join: Length?) -> 
   // The speed limits are just those that the listed defects call for.
   claim zones.govern(result.zones, as_zones(result.defects))
   claim every rule in rules {
-    obeys(result.zones, survey, rule, defects.readings(survey, rule.check, design))
+    obeys(result.zones, survey, rule, measuring.readings(survey, rule.check, design))
   }
 
   claim every rule in rules { slows_bad_track(result.zones, survey, rule, design) }
@@ -75,7 +76,7 @@ pub fn inspect(survey: Survey, rules: [Rule], design: Design, join: Length?) -> 
 
   // The report can give each of these a milepost, and a crew finds the worst reading in its defect.
   claim every defect in result.defects {
-    survey.includes(defect.span) and defect.span.covers(defect.worst.at)
+    survey.includes(defect.span) and defect.span.covers(defect.worst.distance)
   }
 
   claim every zone in result.zones { survey.includes(zone.span) }
@@ -117,8 +118,8 @@ pub proof fn curves_change_only_cant(
 
   prove every rule in rules {
     if rule.check is not :cant
-        and defects.readings(survey, rule.check, a) returns for_a
-        and defects.readings(survey, rule.check, b) returns for_b {
+        and measuring.readings(survey, rule.check, a) returns for_a
+        and measuring.readings(survey, rule.check, b) returns for_b {
       for_a == for_b
     }
   }
@@ -188,13 +189,13 @@ fn defects_of(survey: Survey, rule: Rule, design: Design, join: Length?) -> List
     defect.check == rule.check and defect.is_on_measured_track(survey)
   }
 
-  parts = defects.find(survey, rule, defects.readings(survey, rule.check, design))
+  parts = defects.find(survey, rule, measuring.readings(survey, rule.check, design))
   prove every part in parts { part.is_on_measured_track(survey) } by {
     defects.lies_on_measured_track(part, survey, rule, design)
   }
 
   within = join else return parts
-  joining.join(parts, survey, defects.has_data(survey, rule.check), within)
+  joining.join(parts, survey, measuring.has_data(survey, rule.check), within)
 }
 
 fn as_zones(found: [Defect]) -> List<Zone> {

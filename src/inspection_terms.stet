@@ -8,12 +8,12 @@ pub spec fn lists_all_defects(
   design: Design,
 ) -> Bool {
   every rule in rules {
-    defects.readings(survey, rule.check, design) returns _
+    measuring.readings(survey, rule.check, design) returns _
       and defects.has_every_defect(
         found,
         survey,
         rule,
-        defects.readings(survey, rule.check, design),
+        measuring.readings(survey, rule.check, design),
       )
   }
 }
@@ -26,8 +26,13 @@ pub spec fn lists_only_defects(
 ) -> Bool {
   every defect in found {
     any rule in rules {
-      defects.readings(survey, rule.check, design) returns _
-        and defects.is_defect_of(defect, survey, rule, defects.readings(survey, rule.check, design))
+      measuring.readings(survey, rule.check, design) returns _
+        and defects.is_defect_of(
+          defect,
+          survey,
+          rule,
+          measuring.readings(survey, rule.check, design),
+        )
     }
   }
 }
@@ -82,7 +87,7 @@ pub spec fn obeys(
   limited: [Zone],
   survey: Survey,
   rule: Rule,
-  readings: [defects.Reading?],
+  readings: [measuring.Reading?],
 ) -> Bool {
   readings.size == survey.samples.size and every at, reading in readings {
     if defects.speed_at(rule, reading) is some(speed) {

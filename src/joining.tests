@@ -1,9 +1,10 @@
 import ./fixtures { defects_in, summary, survey_of }
 import ./limits { Check }
+import ./measuring
 
 fn joined(check: Check, within: Length, rows: Str) -> Text {
   track = survey_of(rows)
-  summary(join(defects_in(track, check), track, defects.has_data(track, check), within))
+  summary(join(defects_in(track, check), track, measuring.has_data(track, check), within))
 }
 
 test "two defects are joined if they are no further apart than the length" {

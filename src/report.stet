@@ -5,9 +5,9 @@ import ./defects { Defect }
 import ./design { Design }
 import ./inspection { Findings, Missing, UnmeasuredTrack }
 import ./limits { Rule, twist_title }
+import ./partly_checked { PartlyCheckedTwist }
 import ./route { Route }
 import ./survey { Survey }
-import ./partly_checked { PartlyCheckedTwist }
 import ./units { Length, Mph, Span, feet_text, inches_text }
 import ./zones { Zone }
 
@@ -92,14 +92,18 @@ fn defect_list(found: [Defect], design: Design, route: Route) -> Text {
     if has_curves { cells.push(design_text(defect, design)) }
     span_cells(defect.span, route)
       + cells
-      + [route.place(defect.worst.at).text(), speed_text(defect.speed)]
+      + [route.place(defect.worst.distance).text(), speed_text(defect.speed)]
   })
 
   span_table("DEFECTS", columns, rows)
 }
 
 fn design_text(defect: Defect, design: Design) -> Text {
-  if defect.check is :cant { "{inches_text(design.cant_at(defect.worst.at))} in" } else { "-" }
+  if defect.check is :cant {
+    "{inches_text(design.cant_at(defect.worst.distance))} in"
+  } else {
+    "-"
+  }
 }
 
 // A stretch where both sensors were out gets one row.

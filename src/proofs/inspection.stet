@@ -1,6 +1,8 @@
 // The lemmas behind the claims of `inspect`.
 part of inspection
 
+import ../measuring
+
 proof fn defects_are_on_measured_track(
   found: [Defect],
   stretches: [UnmeasuredTrack],
@@ -9,7 +11,7 @@ proof fn defects_are_on_measured_track(
   require every defect in found { defect.is_on_measured_track(survey) }
   require every stretch in stretches { stretch.is_true_of(survey) }
   claim every defect in found {
-    survey.includes(defect.span) and defect.span.covers(defect.worst.at)
+    survey.includes(defect.span) and defect.span.covers(defect.worst.distance)
   }
 
   claim every defect in found {
@@ -59,7 +61,7 @@ proof fn just_bad_samples_are_covered(
 }
 
 proof fn rule_covers_just_bad_samples(found: [Defect], survey: Survey, rule: Rule, design: Design) {
-  spec taken = defects.readings(survey, rule.check, design)
+  spec taken = measuring.readings(survey, rule.check, design)
 
   require defects.has_every_defect(found, survey, rule, taken)
   require every defect in found {
@@ -92,7 +94,7 @@ proof fn zones_cover_bad_track(
   require every defect in found { survey.includes(defect.span) }
   claim every zone in limited { survey.includes(zone.span) }
   claim every rule in rules {
-    obeys(limited, survey, rule, defects.readings(survey, rule.check, design))
+    obeys(limited, survey, rule, measuring.readings(survey, rule.check, design))
   }
 
   claim every rule in rules {
@@ -127,7 +129,7 @@ proof fn bad_track_is_slowed(
     found,
     survey,
     rule,
-    defects.readings(survey, rule.check, design),
+    measuring.readings(survey, rule.check, design),
   )
   require every defect in found {
     every place: Feet {
