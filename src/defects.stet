@@ -1,11 +1,11 @@
 // Finds the defects for one check. It knows nothing of mileposts, so a jump in them can't lengthen
 // or split a defect.
-import ./design { Design }
+part proofs/defects
+
 import ./gaps { Run }
 import ./limits { Check, Rule }
 import ./measuring { Reading }
 import ./survey { Survey }
-import ./twist
 import ./units { Mph, Span }
 
 // `run` is the over-limit samples, and `span` is the track that they were measured over. In a
@@ -106,35 +106,6 @@ pub spec fn are_of_one_check(found: [Defect]) -> Bool {
     }
 }
 
-// Whether the defect covers its samples and its worst reading, and has unbroken data all along it.
-pub spec fn Defect.is_on_data(self, survey: Survey, has_data: [Bool]) -> Bool {
-  @run.last < survey.samples.size
-    and @span.from <= survey.samples[@run.first].distance
-    and @span.to == survey.samples[@run.last].distance
-    and @span.covers(@worst.distance)
-    and any first in 0..@run.first + 1 {
-      survey.samples[first].distance <= @span.from
-        and gaps.is_unbroken(survey, has_data, Run { first, last: @run.last })
-    }
-}
-
-// Whether its own sensor read all of it, and it is long enough to hold any twist that it is of.
-pub spec fn Defect.is_on_measured_track(self, survey: Survey) -> Bool {
-  measuring.has_data(survey, @check) returns _
-    and @is_on_data(survey, measuring.has_data(survey, @check))
-    and if @check is :twist(length) { @span.to - @span.from >= length }
-}
-
-// Whether the part is of the same check, lies within this defect and is no slower.
-pub spec fn Defect.takes_in(self, part: Defect) -> Bool {
-  @check == part.check
-    and @run.first <= part.run.first
-    and part.run.last <= @run.last
-    and @span.from <= part.span.from
-    and part.span.to <= @span.to
-    and @speed <= part.speed
-}
-
 pub fn find(survey: Survey, rule: Rule, readings: [Reading?]) -> List<Defect> {
   require readings.size == survey.samples.size
   proved require measuring.are_in_order(readings, survey)
@@ -154,33 +125,6 @@ pub fn find(survey: Survey, rule: Rule, readings: [Reading?]) -> List<Defect> {
   found
 }
 
-proof fn one_for_each_run(
-  found: [Defect],
-  runs: [Run],
-  survey: Survey,
-  rule: Rule,
-  readings: [Reading?],
-) {
-  require measuring.are_in_order(readings, survey) and found.size == runs.size
-  require every k in 1..runs.size { runs[k - 1].last < runs[k].first }
-  require every at, reading in readings {
-    if speed_at(rule, reading) is not none {
-      any run in runs { run.first <= at <= run.last }
-    }
-  }
-
-  require every k, defect in found {
-    defect.run == runs[k]
-      and defect.check == rule.check
-      and is_rated_by_worst(defect, rule, readings)
-      and is_placed_by_distance(defect, survey, readings)
-  }
-
-  claim are_distinct(found)
-  claim are_of_one_check(found)
-  claim has_every_defect(found, survey, rule, readings)
-}
-
 fn describe(run: Run, survey: Survey, rule: Rule, readings: [Reading?]) -> Defect {
   require run.last < readings.size and readings.size == survey.samples.size
   claim result.run == run and result.check == rule.check
@@ -197,28 +141,4 @@ fn describe(run: Run, survey: Survey, rule: Rule, readings: [Reading?]) -> Defec
   span = Span { from: first.from, to: survey.samples[run.last].distance }
   speed = rule.speed_for(worst.deviation) else panic("the worst reading is over a limit")
   Defect { check: rule.check, run, span, worst, speed }
-}
-
-// Its sensor gave data for all the track that a defect covers, with any length of twist behind it.
-pub proof fn lies_on_measured_track(defect: Defect, survey: Survey, rule: Rule, design: Design) {
-  require is_defect_of(defect, survey, rule, measuring.readings(survey, rule.check, design))
-  claim defect.is_on_data(survey, measuring.has_data(survey, rule.check))
-  claim defect.is_on_measured_track(survey)
-
-  run = defect.run
-  prove every at in run.first..run.last + 1 { measuring.is_measured_at(survey, at, rule.check) }
-
-  // Each check's run is unbroken in its own sensor's data.
-  match rule.check {
-    :wide_gauge | :narrow_gauge => { prove gaps.is_unbroken(survey, survey.has_gauge, run) }
-    :cant | :total_cant => { prove gaps.is_unbroken(survey, survey.has_cant, run) }
-    :twist(length) => {
-      prove gaps.is_unbroken(survey, survey.has_cant, run)
-      prove every first in 0..run.first {
-        if twist.has_cant_throughout(survey, first, run.first) {
-          gaps.is_unbroken(survey, survey.has_cant, Run { first, last: run.last })
-        }
-      }
-    }
-  }
 }

@@ -160,7 +160,7 @@ fn all_defects(survey: Survey, rules: [Rule], design: Design, join: Length?) -> 
   claim if join is none { lists_only_defects(result, survey, rules, design) }
   claim if limits.has_each_check_once(rules) { defects.are_distinct(result) }
   claim if join is not none and limits.has_each_check_once(rules) { are_apart(result) }
-  claim every defect in result { defect.is_on_measured_track(survey) }
+  claim every defect in result { suits_its_check(defect, survey) }
   claim gathers_each_rule(result, survey, rules, design, join)
 
   var found = List<Defect>()
@@ -186,12 +186,12 @@ fn defects_of(survey: Survey, rule: Rule, design: Design, join: Length?) -> List
   claim defects.are_distinct(result)
   claim if join is not none { are_apart(result) }
   claim every defect in result {
-    defect.check == rule.check and defect.is_on_measured_track(survey)
+    defect.check == rule.check and suits_its_check(defect, survey)
   }
 
   parts = defects.find(survey, rule, measuring.readings(survey, rule.check, design))
-  prove every part in parts { part.is_on_measured_track(survey) } by {
-    defects.lies_on_measured_track(part, survey, rule, design)
+  prove every part in parts { suits_its_check(part, survey) } by {
+    defect_suits_its_check(part, survey, rule, design)
   }
 
   within = join else return parts

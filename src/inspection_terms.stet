@@ -58,6 +58,13 @@ spec fn gathers_each_rule(
     }
 }
 
+// Whether the defect has what its check needs: unbroken data from that check's sensor, and for a
+// twist, at least the twist's length.
+spec fn suits_its_check(defect: Defect, survey: Survey) -> Bool {
+  joining.has_unbroken_data(defect, survey, measuring.has_data(survey, defect.check))
+    and if defect.check is :twist(length) { defect.span.to - defect.span.from >= length }
+}
+
 // Whether no two defects of one check touch or overlap.
 pub spec fn are_apart(found: [Defect]) -> Bool {
   every later, b in found {

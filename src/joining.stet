@@ -1,66 +1,16 @@
 // Joins one check's nearby defects, since sensor noise breaks one bad spot into several.
-part proofs/joining
+part joining_terms, proofs/joining
 
 import ./defects { Defect }
 import ./gaps { Run }
 import ./survey { Survey }
 import ./units { Length, Span }
 
-// Whether the later defect starts soon enough, and no data is missing since the earlier one.
-pub spec fn are_near(
-  earlier: Defect,
-  later: Defect,
-  survey: Survey,
-  has_data: [Bool],
-  within: Length,
-) -> Bool {
-  later.span.from - earlier.span.to <= within
-    and every at in earlier.run.last + 1..later.run.first + 1 {
-      gaps.is_linked(survey, has_data, at)
-    }
-}
-
-// Whether each part from `first` to `last` is near the one before it, and the chain couldn't be
-// longer.
-pub spec fn is_whole_chain(
-  parts: [Defect],
-  first: Int,
-  last: Int,
-  survey: Survey,
-  has_data: [Bool],
-  within: Length,
-) -> Bool {
-  0 <= first <= last < parts.size
-    and (every k in first + 1..last + 1 {
-      are_near(parts[k - 1], parts[k], survey, has_data, within)
-    })
-    and (first == 0 or not are_near(parts[first - 1], parts[first], survey, has_data, within))
-    and (last == parts.size - 1
-      or not are_near(parts[last], parts[last + 1], survey, has_data, within))
-}
-
-// Whether the defect reaches from the first part to the last, and is rated as the first of the
-// worst of them.
-pub spec fn is_made_of(defect: Defect, parts: [Defect], first: Int, last: Int) -> Bool {
-  0 <= first <= last < parts.size
-    and defect.span.from == parts[first].span.from
-    and defect.span.to == parts[last].span.to
-    and defect.run.first == parts[first].run.first
-    and defect.run.last == parts[last].run.last
-    and (every k in first..last + 1 { parts[k].worst.deviation <= defect.worst.deviation })
-    and any worst in first..last + 1 {
-      defect.check == parts[worst].check
-        and defect.worst == parts[worst].worst
-        and defect.speed == parts[worst].speed
-        and every k in first..worst { parts[k].worst.deviation < defect.worst.deviation }
-    }
-}
-
 // Takes the check's defects in the order of travel, and which samples its sensor read.
 pub fn join(parts: [Defect], survey: Survey, has_data: [Bool], within: Length) -> List<Defect> {
   require has_data.size == survey.samples.size
   proved require defects.are_of_one_check(parts)
-  proved require every part in parts { part.is_on_data(survey, has_data) }
+  proved require every part in parts { has_unbroken_data(part, survey, has_data) }
 
   // Each defect is a whole chain of parts.
   claim every defect in result {
@@ -74,11 +24,11 @@ pub fn join(parts: [Defect], survey: Survey, has_data: [Bool], within: Length) -
 
   // No part is lost or in two defects, and none gets a higher speed.
   claim every part in parts {
-    any defect in result { defect.takes_in(part) }
+    any defect in result { takes_in(defect, part) }
   }
 
   claim every defect in result {
-    any part in parts { defect.takes_in(part) }
+    any part in parts { takes_in(defect, part) }
   }
 
   claim every later, b in result {
@@ -88,7 +38,7 @@ pub fn join(parts: [Defect], survey: Survey, has_data: [Bool], within: Length) -
   }
 
   // No defect reaches across missing data.
-  claim every defect in result { defect.is_on_data(survey, has_data) }
+  claim every defect in result { has_unbroken_data(defect, survey, has_data) }
 
   var joined = List<Defect>(), next = 0
   while next < parts.size {
@@ -114,7 +64,7 @@ pub fn join(parts: [Defect], survey: Survey, has_data: [Bool], within: Length) -
     proof chain_is_on_data(parts, first, next - 1, survey, has_data, within)
     proof chain_takes_in_its_parts(defect, parts, first, next - 1)
     prove is_whole_chain(parts, first, next - 1, survey, has_data, within)
-    prove defect.is_on_data(survey, has_data)
+    prove has_unbroken_data(defect, survey, has_data)
 
     // Parts that touch are always joined, so this defect is clear of the ones before it.
     prove if first > 0 { parts[first - 1].span.to < parts[first].span.from } by {
@@ -135,7 +85,7 @@ fn can_join(
   has_data: [Bool],
   within: Length,
 ) -> Bool {
-  proved require earlier.is_on_data(survey, has_data)
+  proved require has_unbroken_data(earlier, survey, has_data)
   claim result == are_near(earlier, later, survey, has_data, within)
 
   if later.span.from - earlier.span.to > within { return false }

@@ -1,14 +1,36 @@
 // The lemmas behind the claims of `inspect`.
 part of inspection
 
-import ../measuring
+// Its sensor gave data for all the track that a defect covers, with any length of twist behind it.
+proof fn defect_suits_its_check(defect: Defect, survey: Survey, rule: Rule, design: Design) {
+  require defects.is_defect_of(defect, survey, rule, measuring.readings(survey, rule.check, design))
+  claim joining.has_unbroken_data(defect, survey, measuring.has_data(survey, rule.check))
+  claim suits_its_check(defect, survey)
+
+  run = defect.run
+  prove every at in run.first..run.last + 1 { measuring.is_measured_at(survey, at, rule.check) }
+
+  // Each check's run is unbroken in its own sensor's data.
+  match rule.check {
+    :wide_gauge | :narrow_gauge => { prove gaps.is_unbroken(survey, survey.has_gauge, run) }
+    :cant | :total_cant => { prove gaps.is_unbroken(survey, survey.has_cant, run) }
+    :twist(length) => {
+      prove gaps.is_unbroken(survey, survey.has_cant, run)
+      prove every first in 0..run.first {
+        if twist.has_cant_throughout(survey, first, run.first) {
+          gaps.is_unbroken(survey, survey.has_cant, gaps.Run { first, last: run.last })
+        }
+      }
+    }
+  }
+}
 
 proof fn defects_are_on_measured_track(
   found: [Defect],
   stretches: [UnmeasuredTrack],
   survey: Survey,
 ) {
-  require every defect in found { defect.is_on_measured_track(survey) }
+  require every defect in found { suits_its_check(defect, survey) }
   require every stretch in stretches { stretch.is_true_of(survey) }
   claim every defect in found {
     survey.includes(defect.span) and defect.span.covers(defect.worst.distance)
@@ -31,7 +53,7 @@ proof fn defects_are_on_measured_track(
 }
 
 proof fn stays_clear(defect: Defect, stretch: UnmeasuredTrack, survey: Survey) {
-  require defect.is_on_measured_track(survey)
+  require suits_its_check(defect, survey)
   require stretch.is_true_of(survey) and stretch.missing.affects(defect.check)
   claim defect.span.is_clear_of(stretch.span)
 
@@ -244,12 +266,12 @@ proof fn each_part_is_taken_in(
   require gathers_each_rule(apart, survey, rules, design, none)
   require gathers_each_rule(joined, survey, rules, design, within)
   claim every part in apart {
-    any defect in joined { defect.takes_in(part) }
+    any defect in joined { joining.takes_in(defect, part) }
   }
 
   prove every rule in rules {
     every part in defects_of(survey, rule, design, none) {
-      any defect in defects_of(survey, rule, design, within) { defect.takes_in(part) }
+      any defect in defects_of(survey, rule, design, within) { joining.takes_in(defect, part) }
     }
   }
 }
@@ -258,7 +280,7 @@ proof fn no_limit_is_raised(apart: Findings, joined: Findings) {
   require zones.govern(apart.zones, as_zones(apart.defects))
   require zones.govern(joined.zones, as_zones(joined.defects))
   require every part in apart.defects {
-    any defect in joined.defects { defect.takes_in(part) }
+    any defect in joined.defects { joining.takes_in(defect, part) }
   }
 
   claim every zone in apart.zones {

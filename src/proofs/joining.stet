@@ -3,7 +3,7 @@ part of joining
 
 proof fn chain_takes_in_its_parts(defect: Defect, parts: [Defect], first: Int, last: Int) {
   require defects.are_of_one_check(parts) and is_made_of(defect, parts, first, last)
-  claim every k in first..last + 1 { defect.takes_in(parts[k]) }
+  claim every k in first..last + 1 { takes_in(defect, parts[k]) }
 }
 
 proof fn touching_parts_are_near(
@@ -13,7 +13,8 @@ proof fn touching_parts_are_near(
   has_data: [Bool],
   within: Length,
 ) {
-  require earlier.is_on_data(survey, has_data) and later.is_on_data(survey, has_data)
+  require has_unbroken_data(earlier, survey, has_data)
+    and has_unbroken_data(later, survey, has_data)
   claim if later.span.from <= earlier.span.to { are_near(earlier, later, survey, has_data, within) }
 }
 
@@ -26,7 +27,7 @@ proof fn chain_is_on_data(
   within: Length,
 ) {
   require 0 <= first <= last < parts.size
-  require every part in parts { part.is_on_data(survey, has_data) }
+  require every part in parts { has_unbroken_data(part, survey, has_data) }
   require every k in first + 1..last + 1 {
     are_near(parts[k - 1], parts[k], survey, has_data, within)
   }
