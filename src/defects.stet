@@ -91,19 +91,28 @@ pub spec fn are_distinct(found: [Defect]) -> Bool {
   }
 }
 
-// Whether the defects are in the order of travel, and a worse one is never faster.
-pub spec fn are_of_one_check(found: [Defect]) -> Bool {
-  (every later, b in found {
+// Whether the defects are in the order of travel.
+pub spec fn are_in_order(found: [Defect]) -> Bool {
+  every later, b in found {
     every earlier in 0..later {
       a = found[earlier]
       a.run.last < b.run.first and a.span.from <= b.span.from and a.span.to <= b.span.to
     }
-  })
-    and every a in found {
-      every b in found {
-        a.check == b.check and if a.worst.deviation <= b.worst.deviation { b.speed <= a.speed }
-      }
+  }
+}
+
+pub spec fn are_of_one_check(found: [Defect]) -> Bool {
+  every a in found {
+    every b in found { a.check == b.check }
+  }
+}
+
+pub spec fn worse_are_no_faster(found: [Defect]) -> Bool {
+  every a in found {
+    every b in found {
+      if a.worst.deviation <= b.worst.deviation { b.speed <= a.speed }
     }
+  }
 }
 
 pub fn find(survey: Survey, rule: Rule, readings: [Reading?]) -> List<Defect> {
@@ -114,7 +123,7 @@ pub fn find(survey: Survey, rule: Rule, readings: [Reading?]) -> List<Defect> {
   claim result.map(defect => defect.run) == gaps.runs(survey, over_limit(rule, readings))
   claim every defect in result { is_defect_of(defect, survey, rule, readings) }
   claim are_distinct(result)
-  claim are_of_one_check(result)
+  claim are_in_order(result) and are_of_one_check(result) and worse_are_no_faster(result)
 
   // No train is let over an over-limit reading faster than the table allows.
   claim has_every_defect(result, survey, rule, readings)

@@ -9,7 +9,8 @@ import ./units { Length, Span }
 // Takes the check's defects in the order of travel, and which samples its sensor read.
 pub fn join(parts: [Defect], survey: Survey, has_data: [Bool], within: Length) -> List<Defect> {
   require has_data.size == survey.samples.size
-  proved require defects.are_of_one_check(parts)
+  proved require defects.are_in_order(parts) and defects.are_of_one_check(parts)
+  proved require defects.worse_are_no_faster(parts)
   proved require every part in parts { has_unbroken_data(part, survey, has_data) }
 
   // Each defect is a whole chain of parts.

@@ -24,6 +24,6 @@ proof fn one_for_each_run(
   }
 
   claim are_distinct(found)
-  claim are_of_one_check(found)
+  claim are_in_order(found) and are_of_one_check(found) and worse_are_no_faster(found)
   claim has_every_defect(found, survey, rule, readings)
 }

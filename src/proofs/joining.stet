@@ -2,7 +2,8 @@
 part of joining
 
 proof fn chain_takes_in_its_parts(defect: Defect, parts: [Defect], first: Int, last: Int) {
-  require defects.are_of_one_check(parts) and is_made_of(defect, parts, first, last)
+  require defects.are_in_order(parts) and defects.are_of_one_check(parts)
+  require defects.worse_are_no_faster(parts) and is_made_of(defect, parts, first, last)
   claim every k in first..last + 1 { takes_in(defect, parts[k]) }
 }
 
