@@ -2,8 +2,8 @@
 part proofs/curves
 
 import ./design { Curves, Point, Profile, Rail }
-import ./mileposts { Direction, Line }
-import ./route { Route, Spot }
+import ./mileposts { Direction, Line, Spot }
+import ./route { Route }
 import ./sheet { Problem, Sheet }
 import ./units { Cant, Feet, Inches }
 
@@ -39,7 +39,7 @@ fn position_in(row: Sheet, line: Line) -> Feet {
     section: if mileposts.name_key(name).is_empty() { none } else { name },
   }
 
-  route.position_of(line, spot, "its section") catch misfit { fail row.problem(misfit.message) }
+  line.locate(spot, "its section") catch misfit { fail row.problem(misfit.message) }
 }
 
 fn cant_in(row: Sheet) -> Cant {

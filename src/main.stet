@@ -6,9 +6,9 @@ import ./curves
 import ./design { Curves, Design, Rail }
 import ./inspection
 import ./limits
-import ./mileposts { Direction, Line, Milepost }
+import ./mileposts { Direction, Line, Milepost, Spot }
 import ./report
-import ./route { Route, Spot }
+import ./route { Route }
 import ./sheet
 import ./survey
 import ./units { Gauge, Length, Span }

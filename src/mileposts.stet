@@ -82,6 +82,65 @@ pub proof fn places_are_unambiguous(line: Line, a: Feet, b: Feet, direction: Dir
   claim if line.place_at(a, direction) == line.place_at(b, direction) { -1 < a - b < 1 }
 }
 
+// A place as the user gives it, who may leave out its section.
+pub data Spot { milepost: Milepost, section: Text? }
+
+spec fn is_named(section: Section, name: Text?) -> Bool {
+  wanted = name else return true
+  name_key(wanted) == name_key(section.name)
+}
+
+spec fn Spot.could_be_on(self, section: Section) -> Bool {
+  is_named(section, @section) and section.from <= @milepost <= section.to
+}
+
+// Whether the spot can mean this position on the line, and no other.
+pub spec fn Spot.is_only_at(self, line: Line, position: Feet) -> Bool {
+  (any section in line.sections { @could_be_on(section) }) and every section in line.sections {
+    if @could_be_on(section) {
+      position.units == section.start.units + (@milepost.units - section.from.units) * 528
+    }
+  }
+}
+
+// Why a spot or the survey can't be laid on the line, in words for the user.
+pub data Misfit { message: Text }
+
+// The spot's position. It never guesses which of two repeated mileposts is meant. `section_field`
+// is the option or column in which the user can say.
+pub fn Line.locate(self, spot: Spot, section_field: Str) -> Feet {
+  claim if succeeds { spot.is_only_at(self, result) }
+  claim if succeeds { 0 <= result <= @end() }
+  claim every position: Feet {
+    if spot.is_only_at(self, position) { succeeds }
+  }
+
+  key = spot.section.map(name => name_key(name))
+  if spot.section is some(name) and not @sections.any(section => section.key == key) {
+    fail Misfit { message: "the line has no section named \"{name}\"" }
+  }
+
+  holders = @sections.filter(section => {
+    section.from <= spot.milepost <= section.to and (key is none or section.key == key)
+  })
+
+  first = holders.first() else fail Misfit {
+    message: "milepost {spot.milepost} is not on {spot.section else "the line"}",
+  }
+
+  // Sections that meet with no jump both have that milepost, but it is one place.
+  position = first.position_of(spot.milepost)
+  proof sections_are_on_line(self)
+  if holders.any(section => section.position_of(spot.milepost) != position) {
+    names = holders.map(section => section.name).join(", ")
+    fail Misfit {
+      message: "milepost {spot.milepost} repeats: give {section_field} as one of {names}",
+    }
+  }
+
+  position
+}
+
 pub fn parse(text: Str) -> Line {
   var rows = sheet.open(text, ["section", "from_mp", "to_mp"]), sections = List<Section>()
   while rows.next() {

@@ -1,35 +1,11 @@
 // Lays a survey on the line, so that each distance traveled has a milepost.
-import ./mileposts { Direction, Line, Milepost, Place, Section }
+import ./mileposts { Direction, Line, Misfit, Place, Section, Spot }
 import ./units { Distance, Feet, Span, feet_text }
-
-// A place as the user gives it, who may leave out its section.
-pub data Spot { milepost: Milepost, section: Text? }
-
-spec fn is_named(section: Section, name: Text?) -> Bool {
-  wanted = name else return true
-  mileposts.name_key(wanted) == mileposts.name_key(section.name)
-}
-
-spec fn Spot.could_be_on(self, section: Section) -> Bool {
-  is_named(section, @section) and section.from <= @milepost <= section.to
-}
-
-// Whether the spot can mean this position on the line, and no other.
-pub spec fn Spot.is_only_at(self, line: Line, position: Feet) -> Bool {
-  (any section in line.sections { @could_be_on(section) }) and every section in line.sections {
-    if @could_be_on(section) {
-      position.units == section.start.units + (@milepost.units - section.from.units) * 528
-    }
-  }
-}
 
 // Whether the car stays on the line for this far from its origin.
 pub spec fn fits(line: Line, origin: Feet, direction: Direction, length: Feet) -> Bool {
   if direction is :up { origin + length <= line.end() } else { length <= origin }
 }
-
-// Why a spot or the survey can't be laid on the line, in words for the user.
-pub data Misfit { message: Text }
 
 // `origin` is the first sample's position on the line.
 pub type Route { line: Line, origin: Feet, pub readonly direction: Direction, traveled: Span }
@@ -68,7 +44,7 @@ pub fn Route.new(take line: Line, start: Spot, direction: Direction, traveled: S
     }
   }
 
-  origin = position_of(line, start, "--section")
+  origin = line.locate(start, "--section")
   room = if direction is :up { line.end() - origin } else { origin }
   if traveled.length() > room {
     fail Misfit {
@@ -79,41 +55,6 @@ pub fn Route.new(take line: Line, start: Spot, direction: Direction, traveled: S
   }
 
   Route { line, origin, direction, traveled }
-}
-
-// It never guesses which of two repeated mileposts is meant. `section_field` is the option or
-// column in which the user can say.
-pub fn position_of(line: Line, spot: Spot, section_field: Str) -> Feet {
-  claim if succeeds { spot.is_only_at(line, result) }
-  claim if succeeds { 0 <= result <= line.end() }
-  claim every position: Feet {
-    if spot.is_only_at(line, position) { succeeds }
-  }
-
-  key = spot.section.map(name => mileposts.name_key(name))
-  if spot.section is some(name) and not line.sections.any(section => section.key == key) {
-    fail Misfit { message: "the line has no section named \"{name}\"" }
-  }
-
-  holders = line.sections.filter(section => {
-    section.from <= spot.milepost <= section.to and (key is none or section.key == key)
-  })
-
-  first = holders.first() else fail Misfit {
-    message: "milepost {spot.milepost} is not on {spot.section else "the line"}",
-  }
-
-  // Sections that meet with no jump both have that milepost, but it is one place.
-  position = first.position_of(spot.milepost)
-  proof mileposts.sections_are_on_line(line)
-  if holders.any(section => section.position_of(spot.milepost) != position) {
-    names = holders.map(section => section.name).join(", ")
-    fail Misfit {
-      message: "milepost {spot.milepost} repeats: give {section_field} as one of {names}",
-    }
-  }
-
-  position
 }
 
 pub fn Route.place(self, distance: Distance) -> Place {

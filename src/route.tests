@@ -1,4 +1,5 @@
 import ./fixtures { rerouted }
+import ./mileposts { Milepost }
 
 // The car's odometer reads 100 at the first sample.
 fn route(milepost: Milepost, section: Text?, direction: Direction, length: Feet) -> Route {
