@@ -20,11 +20,17 @@ pub spec fn Route.position_at(self, distance: Feet) -> Feet {
   }
 }
 
+// Turns feet up the line into feet ahead of the car, or back again. Claims use `position_at` and
+// `fits`, which are kept separate so that one slip can't change both.
+fn oriented(feet: Feet, direction: Direction) -> Feet {
+  if direction is :up { feet } else { -feet }
+}
+
 // What the odometer reads at a position on the line, or would if the car went that far.
 pub fn Route.distance_at(self, position: Feet) -> Feet {
   claim @position_at(result) == position
 
-  @traveled.from + if @direction is :up { position - @origin } else { @origin - position }
+  @traveled.from + oriented(position - @origin, @direction)
 }
 
 pub fn Route.new(take line: Line, start: Spot, direction: Direction, traveled: Span) -> Route {
@@ -45,7 +51,9 @@ pub fn Route.new(take line: Line, start: Spot, direction: Direction, traveled: S
   }
 
   origin = line.locate(start, "--section")
-  room = if direction is :up { line.end() - origin } else { origin }
+
+  // One end of the line is ahead of the car, and the other is behind it.
+  room = max(oriented(-origin, direction), oriented(line.end() - origin, direction))
   if traveled.length() > room {
     fail Misfit {
       message: "the survey is {feet_text(traveled.length())} ft long, but the line ends "
@@ -61,8 +69,7 @@ pub fn Route.place(self, distance: Distance) -> Place {
   require @traveled.from <= distance <= @traveled.to
   claim any section in @line.sections { section.has_near(result, @position_at(distance)) }
 
-  gone = distance - @traveled.from
-  @line.place_at(if @direction is :up { @origin + gone } else { @origin - gone }, @direction)
+  @line.place_at(@origin + oriented(distance - @traveled.from, @direction), @direction)
 }
 
 // However the numbers repeat, the report never names two places alike if they are a foot apart.
@@ -141,14 +148,14 @@ pub fn Route.jumps(self) -> List<Jump> {
 
     back = @line.sections[k - 1]
     ahead = @line.sections[k]
-    gone = if @direction is :up { ahead.start - @origin } else { @origin - ahead.start }
-    if back.to == ahead.from or not (0 <= gone <= @traveled.length()) { continue }
+    distance = @distance_at(ahead.start)
+    if back.to == ahead.from or not (@traveled.from <= distance <= @traveled.to) { continue }
 
     var leaves = Place { milepost: back.to, section: back.name }
     var enters = Place { milepost: ahead.from, section: ahead.name }
     if @direction is :down { swap(edit leaves, edit enters) }
     jumps.push(Jump {
-      distance: @traveled.from + gone,
+      distance,
       leaves,
       enters,
       repeats: @line.sections[..k].any(
