@@ -10,6 +10,10 @@ pub type Milepost = Miles where -100_000 <= it <= 100_000, "must be within 100,0
 // A ten-thousandth of a mile is exactly 0.528 ft.
 const feet_per_unit: Feet = 0.528
 
+// Claims count in whole units: thousandths of a foot, and ten-thousandths of a 5,280 ft mile. They
+// don't use `feet_per_unit`, so that a slip in it can't change them too.
+pub const foot_units_per_mile_unit = 5280 * 1000 / 10_000
+
 // A position is a number of feet along the track from the start of the line, and `start` is one.
 // `key` is the name's `name_key`, which is too slow to work out for each comparison.
 pub data Section { name: Text, key: Text, from: Milepost, to: Milepost, start: Feet }
@@ -56,9 +60,11 @@ pub type Direction = up | down
 
 // Whether the section has this place, and it is within 0.264 ft of the position.
 pub spec fn Section.has_near(self, place: Place, position: Feet) -> Bool {
+  named = @start.units + (place.milepost.units - @from.units) * foot_units_per_mile_unit
+  half = foot_units_per_mile_unit / 2
   @name == place.section
     and @from <= place.milepost <= @to
-    and -264 <= @start.units + (place.milepost.units - @from.units) * 528 - position.units <= 264
+    and -half <= named - position.units <= half
 }
 
 // The nearest milepost. Right at a jump, it is on the section that the car is entering.
@@ -98,7 +104,8 @@ spec fn Spot.could_be_on(self, section: Section) -> Bool {
 pub spec fn Spot.is_only_at(self, line: Line, position: Feet) -> Bool {
   (any section in line.sections { @could_be_on(section) }) and every section in line.sections {
     if @could_be_on(section) {
-      position.units == section.start.units + (@milepost.units - section.from.units) * 528
+      position.units
+        == section.start.units + (@milepost.units - section.from.units) * foot_units_per_mile_unit
     }
   }
 }

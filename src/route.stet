@@ -1,5 +1,5 @@
 // Lays a survey on the line, so that each distance traveled has a milepost.
-import ./mileposts { Direction, Line, Misfit, Place, Section, Spot }
+import ./mileposts { Direction, Line, Misfit, Place, Section, Spot, foot_units_per_mile_unit }
 import ./units { Distance, Feet, Span, feet_text }
 
 // Whether the car stays on the line for this far from its origin.
@@ -82,9 +82,12 @@ pub proof fn places_are_unambiguous(route: Route, a: Distance, b: Distance) {
 pub proof fn mileposts_follow_the_car(route: Route, a: Distance, b: Distance) {
   require route.traveled.covers(a) and route.traveled.covers(b)
 
-  spec rise = (route.place(b).milepost.units - route.place(a).milepost.units) * 528
+  spec rise =
+    (route.place(b).milepost.units - route.place(a).milepost.units) * foot_units_per_mile_unit
   spec gone = if route.direction is :up { rise } else { -rise }
-  claim if route.place(a).section == route.place(b).section { -528 <= gone - (b - a).units <= 528 }
+  claim if route.place(a).section == route.place(b).section {
+    -foot_units_per_mile_unit <= gone - (b - a).units <= foot_units_per_mile_unit
+  }
 }
 
 // A place where the car leaves one section for the next, and the mileposts don't carry on.
