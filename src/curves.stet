@@ -11,7 +11,6 @@ import ./units { Cant, Feet, Inches }
 // looking toward rising mileposts.
 pub fn parse(text: Str, line: Line) -> Profile {
   var rows = sheet.open(text, ["section", "milepost", "cant_in"]), points = List<Point>()
-  var if_last: Problem? = none  // what is wrong with the latest row, if no other follows it
   while rows.next() {
     point = Point { at: position_in(rows, line), cant: cant_in(rows) }
     if points.last() is some(previous) and point.at <= previous.at {
@@ -19,12 +18,11 @@ pub fn parse(text: Str, line: Line) -> Profile {
     }
 
     if points.is_empty() and point.cant != 0 { fail not_level(rows, "first") }
-    if_last = if point.cant != 0 { not_level(rows, "last") } else { none }
     points.push(point)
   }
 
-  if points.is_empty() { fail Problem { message: "there are no points" } }
-  if if_last is some(problem) { fail problem }
+  last = points.last() else fail Problem { message: "there are no points" }
+  if last.cant != 0 { fail not_level(rows, "last") }
   Profile(points)
 }
 

@@ -62,7 +62,7 @@ fn Sheet.next_line(edit self) -> Bool {
   has_row
 }
 
-// Moves to the next row, and returns false if there is none.
+// Moves to the next row. If there is none, it returns false and stays on the last one.
 pub fn Sheet.next(edit self) -> Bool {
   if not @next_line() { return false }
   if @reader.row.size != @names.size {

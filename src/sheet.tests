@@ -116,3 +116,10 @@ test "a column is read if the header has it just once, whatever else it has" (
 test "a row with more or fewer cells than the header is refused" {
   expect ids_in("id,note\n{each("1", "1,a,b")}") is none
 }
+
+// `curves.parse` relies on this, and `csv` doesn't promise it.
+test "the last row can still be refused once the rows have run out" {
+  var rows = open("id,note\n1,a\n\n2,b{each("", "\n", "\r\n", "\n\n\n", "\r\n\r\n")}", ["id"])
+  while rows.next() {}
+  expect rows.bad_cell("id", "odd") == Problem { line: 4, message: `id is "2", but must be odd` }
+}
