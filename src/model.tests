@@ -465,7 +465,7 @@ fn rows_of(report: Str, title: Str) -> List<Text> {
     }
   }
 
-  panic("the report has every table")
+  panic("the report has no table named {title}")
 }
 
 // This table is left out if it would have no rows.
