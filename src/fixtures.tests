@@ -55,5 +55,6 @@ pub fn summary(found: [Defect]) -> Text { found.map(defect => defect_text(defect
 
 fn defect_text(defect: Defect) -> Text {
   span = "{feet_text(defect.span.from)}-{feet_text(defect.span.to)}"
-  "{span}, {inches_text(defect.worst.value)} at {feet_text(defect.worst.distance)}, {defect.speed} mph"
+  worst = "{inches_text(defect.worst.value)} at {feet_text(defect.worst.distance)}"
+  "{span}, {worst}, {defect.speed} mph"
 }

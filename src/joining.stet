@@ -62,10 +62,8 @@ pub fn join(parts: [Defect], survey: Survey, has_data: [Bool], within: Length) -
     }
 
     defect = as_one(parts, first, next - 1)
-    proof chain_is_on_data(parts, first, next - 1, survey, has_data, within)
+    proof chain_has_unbroken_data(parts, first, next - 1, survey, has_data, within)
     proof chain_takes_in_its_parts(defect, parts, first, next - 1)
-    prove is_whole_chain(parts, first, next - 1, survey, has_data, within)
-    prove has_unbroken_data(defect, survey, has_data)
 
     // Parts that touch are always joined, so this defect is clear of the ones before it.
     prove if first > 0 { parts[first - 1].span.to < parts[first].span.from } by {

@@ -42,12 +42,12 @@ proof fn defects_are_on_measured_track(
     }
   }
 
-  // A defect is on unbroken data, which no kind of unmeasured stretch reaches into.
   prove every defect in found {
     every stretch in stretches {
       if stretch.missing.affects(defect.check) { defect.span.is_clear_of(stretch.span) }
     }
   } by {
+    // A defect is on unbroken data, which no kind of unmeasured stretch reaches into.
     stays_clear(defect, stretch, survey)
   }
 }

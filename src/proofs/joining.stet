@@ -19,7 +19,7 @@ proof fn touching_parts_are_near(
   claim if later.span.from <= earlier.span.to { are_near(earlier, later, survey, has_data, within) }
 }
 
-proof fn chain_is_on_data(
+proof fn chain_has_unbroken_data(
   parts: [Defect],
   first: Int,
   last: Int,
@@ -38,6 +38,6 @@ proof fn chain_is_on_data(
   }
 
   if first < last {
-    chain_is_on_data(parts, first, last - 1, survey, has_data, within)
+    chain_has_unbroken_data(parts, first, last - 1, survey, has_data, within)
   }
 }
